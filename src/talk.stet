@@ -1,0 +1,72 @@
+// Handles one connection: it asks for a name, and then passes lines to and from the hall.
+import net
+import shared_state
+import server/listener
+import ./hall { SharedHall }
+import ./protocol
+
+const max_line_size = 256
+
+pub const options: listener.Options = listener.Options {
+  max_connections: 500,
+  files_per_connection: 0,
+  memory_per_connection: 3 * hall.max_outbox_size,
+  request_read_timeout: 5m,
+  shutdown_timeout: 4s,
+}
+
+// However a connection ends, its Guest is dropped, which takes the player out of the hall.
+unique type Guest { name: Text } cleanup exit_hall(name)
+
+fn exit_hall(name: Str) {
+  shared_state.change(SharedHall, (state, _) => state.exit(name))
+}
+
+pub fn handle_connection(edit connection: listener.Connection) {
+  guest = admit(edit connection) else return
+  connection.idle_timeout = forever  // A guest may only watch. TCP keepalive drops a dead one.
+  loop {
+    outbox = shared_state.change(SharedHall, (state, _) => state.take_outbox(guest.name))
+    connection.send(outbox.text)
+    if outbox.is_last { return }
+
+    connection.mark_idle()
+    line = connection.read_line_or(
+      max_line_size,
+      hall.output_signal(guest.name),
+      () => shared_state.read(SharedHall, state => state.has_output(guest.name)),
+    ) else continue
+
+    if line == "quit" { return connection.send("Goodbye.\n") }
+  }
+}
+
+// Returns none after a line that isn't a name, since the client may speak some other protocol.
+fn admit(edit connection: listener.Connection) -> Guest? {
+  connection.send("WILL THE CLOTH HOLD\nWhat's your name?\n")
+  loop {
+    connection.mark_idle()
+    name = protocol.parse_name(connection.read_line(max_line_size).utf8_lossy()) else {
+      connection.send("A name is 1 to {protocol.max_name_size} of a-z and 0-9. Goodbye.\n")
+      return none
+    }
+
+    if shared_state.change(SharedHall, (state, tx) => state.enter(edit tx, name)) {
+      return Guest { name }
+    }
+
+    connection.send("That name is taken. Try another.\n")
+  }
+}
+
+pub fn send_goodbye(socket: net.Conn, reason: listener.EndReason) {
+  message = match reason {
+    :full => "The hall is full. Goodbye.\n"
+    :draining => "The hall is closing. Goodbye.\n"
+    :idle => "You were quiet for too long. Goodbye.\n"
+    :too_long => "That line is too long. Goodbye.\n"
+    :stopped(_) | :closed | :aborted => return
+  }
+
+  _ = Net.write(socket, message)
+}
