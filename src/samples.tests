@@ -1,5 +1,6 @@
 // Helpers that several modules' tests share.
 import ./cloth { Cloth, Row }
+import ./panel { Deal, Panel }
 
 pub fn woven(rows: [Row]) -> Cloth {
   var fabric = Cloth.new()
@@ -15,3 +16,25 @@ pub fn drawn(lines: [Str]) -> Cloth {
     row
   }))
 }
+
+pub const names: List<Text> = ["ann", "bob", "cy"]
+
+// A panel for ann, who has stairs, and bob, who has rain, which is ready to be woven from these six
+// cards in order.
+pub fn drafted(rows: List<Text>) -> Panel {
+  var game =
+    Panel(names[..2], Deal { threading: :straight, market: rows, motifs: [:stairs, :rain] })
+  for row in [0, 1, 3, 2, 4, 5] { game.draft(names[row % 2], rows[row]) }
+  game
+}
+
+pub fn finished(rows: List<Text>) -> Panel {
+  var game = drafted(rows)
+  for row, card in rows { game.weave(names[row % 2], card) }
+  game
+}
+
+pub const twill: List<Text> = ["12", "23", "34", "45", "56", "16"]
+
+// Shaft 1 is lifted in every row.
+pub const loose_weave: List<Text> = ["124", "135", "146", "125", "136", "145"]

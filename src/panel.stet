@@ -1,0 +1,122 @@
+// One panel, from the draft to the last row. Only this module can read the secret motifs.
+import random
+import ./cards { Card, Threading }
+import ./cloth { Cloth }
+import ./motifs { Motif }
+
+// Six rows can be shared equally by one, two or three weavers. A longer panel almost always holds.
+pub const row_count = 6
+pub const max_weavers = 3
+const market_size = row_count + 3
+
+pub type Phase = drafting | weaving | finished
+pub type IllegalMove = wrong_phase | out_of_turn | no_such_card
+
+// All that's left to chance. The motifs go to the seats in order.
+pub data Deal { threading: Threading, market: List<Card>, motifs: List<Motif> }
+
+pub fn deal(seed: u64) -> Deal {
+  var rng = random.new(seed)
+  Deal {
+    threading: Threading.all[rng.below(Threading.all.size)],
+    market: rng.sample(cards.deck(), market_size).sorted(),
+    motifs: rng.sample(Motif.all, max_weavers),
+  }
+}
+
+pub data Weaver { name: Text, hand: List<Card> = [] }
+
+// A weaver's position in `weavers` is their seat.
+pub type Panel {
+  pub readonly threading: Threading,
+  pub readonly market: List<Card>,
+  pub readonly weavers: List<Weaver>,
+  pub readonly cards_drafted: Size = 0,
+  pub readonly fabric: Cloth = Cloth.new(),
+  motifs: List<Motif>,
+}
+  claim 1 <= @weavers.size <= @motifs.size
+  // **Rows already woven never change.**
+  claim every method {
+    @fabric.rows.size >= old @fabric.rows.size
+      and @fabric.rows[..old @fabric.rows.size] == old @fabric.rows
+  }
+
+pub fn Panel.new(names: [Text], dealt: Deal) -> Panel {
+  require 1 <= names.size <= dealt.motifs.size
+
+  Panel {
+    threading: dealt.threading,
+    market: dealt.market,
+    weavers: names.map(name => Weaver { name }),
+    motifs: dealt.motifs,
+  }
+}
+
+pub fn Panel.phase(self) -> Phase {
+  if @cards_drafted < row_count { return :drafting }
+  if @fabric.rows.size < row_count { :weaving } else { :finished }
+}
+
+pub fn Panel.seat_of(self, name: Str) -> Size? {
+  @weavers.find_where(weaver => weaver.name == name)
+}
+
+pub fn Panel.seat_for_row(self, row: Size) -> Size { row % @weavers.size }
+
+// The draft goes along the seats and back again, and the weaving goes round them.
+pub fn Panel.seat_to_move(self) -> Size {
+  if @phase() is not :drafting { return @seat_for_row(@fabric.rows.size) }
+  (round, step) = (@cards_drafted / @weavers.size, @cards_drafted % @weavers.size)
+  if round % 2 == 0 { step } else { @weavers.size - 1 - step }
+}
+
+pub fn Panel.mover(self) -> read Weaver { @weavers[@seat_to_move()] }
+
+pub fn Panel.draft(edit self, name: Str, card: Card) fails IllegalMove {
+  claim succeeds
+    == (old @phase() is :drafting and old @mover().name == name and old @market.has(card))
+  claim if fails { identical(self, old self) }
+  claim if succeeds {
+    @weavers[old @seat_to_move()].hand == old @mover().hand + [card]
+  }
+
+  claim if succeeds { is_permutation(@market + [card], old @market) }
+
+  if @phase() is not :drafting { fail IllegalMove.wrong_phase }
+  if @mover().name != name { fail IllegalMove.out_of_turn }
+  at = @market.find(card) else fail IllegalMove.no_such_card
+  seat = @seat_to_move()
+  @weavers[seat].hand.push(@market.remove(at))
+  @cards_drafted += 1
+}
+
+pub fn Panel.weave(edit self, name: Str, card: Card) fails IllegalMove {
+  claim succeeds
+    == (old @phase() is :weaving and old @mover().name == name and old @mover().hand.has(card))
+  claim if fails { identical(self, old self) }
+  claim if succeeds {
+    @fabric.rows == old @fabric.rows + [@threading.row_for(card)]
+  }
+
+  claim if succeeds {
+    is_permutation(@weavers[old @seat_to_move()].hand + [card], old @mover().hand)
+  }
+
+  if @phase() is not :weaving { fail IllegalMove.wrong_phase }
+  if @mover().name != name { fail IllegalMove.out_of_turn }
+  seat = @seat_to_move()
+  at = @weavers[seat].hand.find(card) else fail IllegalMove.no_such_card
+  _ = @weavers[seat].hand.remove(at)
+  @fabric.weave(@threading.row_for(card))
+}
+
+// Returns a seat's motif, if the viewer may see it. With no viewer, it's for everyone's eyes.
+pub fn Panel.motif(self, seat: Size, viewer: Str?) -> Motif? {
+  require seat < @weavers.size
+
+  // **A motif is secret until the panel is finished.**
+  claim (result is not none) == (@phase() is :finished or viewer == @weavers[seat].name)
+
+  if @phase() is :finished or viewer == @weavers[seat].name { @motifs[seat] } else { none }
+}
