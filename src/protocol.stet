@@ -18,3 +18,38 @@ expect parse_name("abcdefghijkl") == "abcdefghijkl"
 test "a name is one short, plain word" {
   expect parse_name(each("", "ann lee", "abcdefghijklm", "a\rb", "änn")) is none
 }
+
+pub type Command = join | leave | start | draft(Text) | weave(Text) | look | who | help
+
+pub fn parse_command(line: Str) -> Command? {
+  match line.words().list() {
+    ["join"] => :join
+    ["leave"] => :leave
+    ["start"] => :start
+    ["take", card] => :draft(card)
+    ["weave", card] => :weave(card)
+    ["look"] => :look
+    ["who"] => :who
+    ["help"] => :help
+    else => none
+  }
+}
+
+expect parse_command(" take  135") == :draft("135")
+expect parse_command("weave") is none
+
+pub const help = """
+  Up to three weavers draft six lifting cards, and then weave them in turns, one row each.
+  Card 135 lifts the threads on shafts 1, 3 and 5. A lifted thread (#) lies over the row.
+  Each place where your secret motif appears earns 5 points, whoever wove it.
+  A thread that stays on one side snags at each crossing past the third, along a row or
+  down the cloth. Each snag costs the weaver of that row 1 point.
+  If any threads can be lifted clean off the finished cloth, no motif scores.
+    join, leave   get in line for the loom, or out of it
+    start         begin a panel for the first three in line
+    take CARD     draft a card
+    weave CARD    weave a row with a card from your hand
+    look          show the loom and your motif
+    who           show the line and the points
+    help, quit
+  """

@@ -1,0 +1,154 @@
+// The one loom: who is in line for it, and the panel that's on it. Nothing here waits or sends, so
+// each method returns the notices that it causes.
+import ./panel { IllegalMove, Panel }
+import ./protocol { Command }
+import ./score
+import ./views
+
+pub type Notice = everyone(Text) | only(name: Text, text: Text)
+
+// A command that's refused changes nothing.
+pub data Refusal { reason: Text }
+
+pub type Loom {
+  line: List<Text> = [],           // Weavers keep their places in line while they weave.
+  totals: Map<Text, Int> = Map(),  // Has each connected player who has ever joined the line.
+  latest: Panel? = none,           // A finished panel stays on show until the next begins.
+}
+
+pub fn Loom.new() -> Loom { Loom {} }
+
+fn Loom.is_busy(self) -> Bool { @latest is some(game) and game.phase() is not :finished }
+
+pub fn Loom.is_weaving(self, name: Str) -> Bool {
+  @is_busy() and @latest is some(game) and game.seat_of(name) is not none
+}
+
+// `seed` decides the deal, if this command starts a panel.
+pub fn Loom.run(edit self, name: Str, command: Command, seed: u64) -> List<Notice> fails Refusal {
+  match command {
+    :join => @join(name)
+    :leave => @leave(name)
+    :start => @start(name, panel.deal(seed))
+    :draft(card) => @move("{name} takes {card}.", game => game.draft(name, card))
+    :weave(card) => @move("{name} weaves {card}.", game => game.weave(name, card))
+    :look => [:only(name, @view_for(name))]
+    :who => [:only(name, @standings())]
+    :help => [:only(name, protocol.help)]
+  }
+}
+
+// ## The line
+
+fn Loom.join(edit self, name: Str) -> List<Notice> {
+  if @line.has(name) { fail Refusal { reason: "You're already in line." } }
+  @line.push(name)
+  if not @totals.has(name) { @totals[name] = 0 }
+  hint = if @is_busy() { "A panel is under way." } else { "Anyone in line may type start." }
+  [:everyone("{name} is number {@line.size} in line. {hint}")]
+}
+
+fn Loom.leave(edit self, name: Str) -> List<Notice> {
+  if not @line.has(name) { fail Refusal { reason: "You aren't in line." } }
+  @step_out(name, "{name} leaves the line.")
+}
+
+pub fn Loom.disconnect(edit self, name: Str) -> List<Notice> {
+  _ = @totals.swap_remove(name)
+  if @line.has(name) { @step_out(name, "{name} has gone.") } else { [] }
+}
+
+fn Loom.step_out(edit self, name: Str, news: Str) -> List<Notice> {
+  @line.retain(other => other != name)
+  var notices: List<Notice> = [:everyone(news)]
+  if @is_busy() and @latest is some(game) and game.mover().name == name {
+    notices.append(@next_turn())
+  }
+
+  notices
+}
+
+fn Loom.standings(self) -> Text {
+  if @line.is_empty() { return "Nobody is in line." }
+  entries = @line.map(name => "{name} {@totals.get(name) else panic("joining adds a total")}")
+  "In line, with points so far: {entries.join(", ")}"
+}
+
+// ## The panel
+
+fn Loom.start(edit self, name: Str, dealt: panel.Deal) -> List<Notice> {
+  if @is_busy() { fail Refusal { reason: "A panel is already under way." } }
+  if not @line.has(name) { fail Refusal { reason: "Type join first." } }
+
+  names = @line.first_items(panel.max_weavers)
+  game = Panel(names, dealt)
+  var notices: List<Notice> = [:everyone("A new panel for {names.join(", ")}.")]
+  for weaver in names {
+    notices.push(:only(weaver, views.secret_motif(game, weaver) else panic("a weaver has a motif")))
+  }
+
+  @latest = game
+  notices + @next_turn()
+}
+
+fn Loom.move(edit self, news: Str, apply: fn(edit Panel) fails IllegalMove) -> List<Notice> {
+  if not @is_busy() { fail Refusal { reason: "No panel is under way." } }
+  edit game = @latest else panic("a busy loom has a panel")
+  apply(edit game) catch e { fail Refusal { reason: explain(game, e) } }
+  notices: List<Notice> = [:everyone(news)]
+  notices + @next_turn()
+}
+
+fn explain(game: Panel, illegal: IllegalMove) -> Text {
+  is_drafting = game.phase() is :drafting
+  match illegal {
+    :wrong_phase if is_drafting => "The draft isn't over. Type take CARD."
+    :wrong_phase => "The draft is over. Type weave CARD."
+    :out_of_turn => "Wait for {game.mover().name}."
+    :no_such_card if is_drafting => "That card isn't on offer."
+    :no_such_card => "That card isn't in your hand."
+  }
+}
+
+// Moves for weavers who have left the line, until it's a player's turn or the panel is finished.
+fn Loom.next_turn(edit self) -> List<Notice> {
+  var notices = List<Notice>()
+  edit game = @latest else panic("only a panel has turns")
+  while game.phase() is not :finished {
+    if @line.has(game.mover().name) { return notices + [:everyone(views.board(game))] }
+    notices.push(:everyone(stand_in(edit game) catch _ { panic("the first card is a legal move") }))
+  }
+
+  for seat, weaver in game.weavers {
+    if edit @totals.get(weaver.name) is some(total) { total += score.for_seat(game, seat).points }
+  }
+
+  // Only the first weaver goes to the back, so everyone gets a panel in each seat.
+  if @line.find(game.weavers[0].name) is some(at) {
+    first = @line.remove(at)
+    @line.push(first)
+  }
+
+  notices + [:everyone("{views.verdict(game)}\n{@standings()}\nType start for another panel.")]
+}
+
+// This takes no account of the absent weaver's motif, which a clever choice would give away.
+fn stand_in(edit game: Panel) -> Text {
+  name = game.mover().name
+  if game.phase() is :drafting {
+    card = game.market[0]
+    game.draft(name, card)
+    "The loom takes {card} for {name}."
+  } else {
+    card = game.mover().hand[0]
+    game.weave(name, card)
+    "The loom weaves {card} for {name}."
+  }
+}
+
+fn Loom.view_for(self, name: Str) -> Text {
+  game = @latest else return "The loom is bare. Type join, and then start."
+  if game.phase() is :finished { return views.verdict(game) }
+  motif = views.secret_motif(game, name) else return views.board(game)
+  "{motif}\n{views.board(game)}"
+}
