@@ -1,6 +1,8 @@
-// The state that connections share: who is here, and what each has yet to be sent.
+// The state that connections share: the loom, who is here, and what each has yet to be sent.
 import shared_state { SharedState, Table, Tx, Visitor }
 import tasks
+import ./loom { Loom, Notice }
+import ./protocol
 
 pub const max_outbox_size = 64 << 10  // A client that falls further behind is disconnected.
 const output_added = tasks.Notify.new()
@@ -8,22 +10,42 @@ const output_added = tasks.Notify.new()
 // If `is_last` is set, the connection ends once the text has been sent.
 pub data Outbox { text: Text = "", is_last: Bool = false }
 
-pub type Hall { outboxes: Table<Text, Outbox> = Table() }
+pub type Hall {
+  outboxes: Table<Text, Outbox> = Table(),
+  // Frozen, so that emptying an outbox doesn't copy it.
+  loom: Frozen<Loom> = Frozen.of(Loom.new()),
+}
+
 pub shared port SharedHall = SharedState<Hall>
 
 fn Hall.visit_tables(edit self, edit visitor: Visitor) { @outboxes.visit(edit visitor) }
 
 pub fn new() -> SharedState<Hall> { shared_state.new(Hall {}, Hall.visit_tables) }
 
-// Returns false if the name is taken.
+// Returns false if the name is taken. A weaver's name stays taken until their panel is finished,
+// even if they've gone, or a stranger could use it to see their motif.
 pub fn Hall.enter(edit self, edit tx: Tx, name: Str) -> Bool {
-  if @outboxes.has(name) { return false }
+  if @outboxes.has(name) or @loom.is_weaving(name) { return false }
   @outboxes.put(name, Outbox {})
-  @tell(edit tx, name, "Welcome, {name}.")
+  @tell(edit tx, name, "Welcome, {name}.\n{protocol.help}")
   true
 }
 
-pub fn Hall.exit(edit self, name: Str) { @outboxes.remove(name) }
+pub fn Hall.exit(edit self, edit tx: Tx, name: Str) {
+  @outboxes.remove(name)
+  notices = @loom.edit_value(current => current.disconnect(name))
+  @deliver(edit tx, notices)
+}
+
+pub fn Hall.respond(edit self, edit tx: Tx, name: Str, line: Str, seed: u64) {
+  command = protocol.parse_command(line)
+    else return @tell(edit tx, name, "That isn't a command. Type help.")
+  notices = @loom.edit_value(current => current.run(name, command, seed)) catch refusal {
+    return @tell(edit tx, name, refusal.reason)
+  }
+
+  @deliver(edit tx, notices)
+}
 
 // ## Outboxes
 
@@ -36,7 +58,18 @@ pub fn Hall.take_outbox(edit self, name: Str) -> Outbox {
   replace(edit @outboxes.at_to_edit(name), Outbox {})
 }
 
-pub fn Hall.tell(edit self, edit tx: Tx, name: Str, text: Str) {
+fn Hall.deliver(edit self, edit tx: Tx, notices: [Notice]) {
+  for notice in notices {
+    match notice {
+      :everyone(text) => {
+        for name in @outboxes.keys() { @tell(edit tx, name, text) }
+      }
+      :only(name, text) => @tell(edit tx, name, text)
+    }
+  }
+}
+
+fn Hall.tell(edit self, edit tx: Tx, name: Str, text: Str) {
   edit outbox = @outboxes.at_to_edit(name)
   if outbox.is_last { return }
   outbox.is_last = outbox.text.size + text.size > max_outbox_size

@@ -61,3 +61,76 @@ test "a shutdown says goodbye, and doesn't wait for an idle client" {
     expect receive("ann") == "The hall is closing. Goodbye.\n"
   })
 }
+
+// Starts a panel for ann and bob, and returns what ann is told.
+fn start_panel() -> Text {
+  for name in ["ann", "bob"] {
+    enter(name)
+    _ = send(name, "join")
+  }
+
+  send("ann", "START")
+}
+
+fn cards_on_offer(board: Str) -> List<Text> {
+  listing = board.cut_text("Cards to take:\n").1 else panic("no cards are on offer")
+  listing.lines()[..9].map(line => "{line[..7].trim()}")
+}
+
+test "two players weave a panel while a third watches" {
+  with_server(() => {
+    enter("cy")
+    opening = start_panel()
+    expect opening.count("Your secret motif") == 1
+    cards = cards_on_offer(opening)
+    weavers = ["ann", "bob"]
+    for row in [0, 1, 3, 2, 4, 5] { _ = send(weavers[row % 2], "take {cards[row]}") }
+    for row in 0..6 { _ = send(weavers[row % 2], "weave {cards[row]}") }
+
+    seen = receive("cy")
+    expect seen.count("The panel is cut") == 1 and seen.contains("  bob scores ")
+    expect not seen.contains("Your secret motif")
+
+    // Each of the six rows was the same every time that it was printed.
+    expect Set.of(
+      seen.lines().filter(line => line.starts_with("  row ")).map(line => "{line}")
+    ).size == 6
+  })
+}
+
+test "a mistake is explained only to the player who made it" {
+  with_server(() => {
+    enter("cy")
+    expect send("cy", "start") == "Type join first.\n"
+    expect send("cy", "leave") == "You aren't in line.\n"
+    expect send("cy", "take 12") == "No panel is under way.\n"
+    _ = start_panel()
+    _ = receive("bob")
+    expect send("bob", "take 12") == "Wait for ann.\n"
+    expect send("ann", "take 7") == "That card isn't on offer.\n"
+    expect send("ann", "weave 12") == "The draft isn't over. Type take CARD.\n"
+    expect send("ann", "start") == "A panel is already under way.\n"
+    expect send("ann", "join") == "You're already in line.\n"
+    expect send("ann", "knit") == "That isn't a command. Type help.\n"
+    expect receive("bob") == ""
+  })
+}
+
+test "when both weavers reach for a card at once, it's taken once" {
+  with_server(() => {
+    card = cards_on_offer(start_panel())[0]
+    replies = simulate(only: [], () => tasks.map(["ann", "bob"], name => send(name, "take {card}")))
+    expect replies.all(reply => reply.count(" takes ") == 1 and reply.contains("ann takes {card}."))
+  })
+}
+
+test "nobody can use an absent weaver's name until the panel is finished" {
+  with_server(() => {
+    _ = start_panel()
+    close("ann")
+    expect receive("bob").contains("ann has gone.\nThe loom takes ")
+    expect send("spy", "ann").ends_with("That name is taken. Try another.\n")
+    expect send("bob", "leave").contains("The panel is cut")
+    enter("ann")
+  })
+}

@@ -19,7 +19,7 @@ pub const options: listener.Options = listener.Options {
 unique type Guest { name: Text } cleanup exit_hall(name)
 
 fn exit_hall(name: Str) {
-  shared_state.change(SharedHall, (state, _) => state.exit(name))
+  shared_state.change(SharedHall, (state, tx) => state.exit(edit tx, name))
 }
 
 pub fn handle_connection(edit connection: listener.Connection) {
@@ -37,7 +37,11 @@ pub fn handle_connection(edit connection: listener.Connection) {
       () => shared_state.read(SharedHall, state => state.has_output(guest.name)),
     ) else continue
 
-    if line == "quit" { return connection.send("Goodbye.\n") }
+    typed = line.utf8_lossy().trim().lower_ascii()
+    if typed.is_empty() { continue }
+    if typed == "quit" { return connection.send("Goodbye.\n") }
+    seed = Random.bytes(8).load_le64(0)
+    shared_state.change(SharedHall, (state, tx) => state.respond(edit tx, guest.name, typed, seed))
   }
 }
 
