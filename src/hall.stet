@@ -47,6 +47,11 @@ pub fn Hall.respond(edit self, edit tx: Tx, name: Str, line: Str, seed: u64) {
   @deliver(edit tx, notices)
 }
 
+pub fn Hall.tick(edit self, edit tx: Tx) {
+  notices = @loom.edit_value(current => current.tick())
+  @deliver(edit tx, notices)
+}
+
 // ## Outboxes
 
 // This is woken whenever text is added to that player's outbox.

@@ -5,6 +5,9 @@ import ./protocol { Command }
 import ./score
 import ./views
 
+const turn_seconds = 120
+const warning_seconds = 20
+
 pub type Notice = everyone(Text) | only(name: Text, text: Text)
 
 // A command that's refused changes nothing.
@@ -14,6 +17,7 @@ pub type Loom {
   line: List<Text> = [],           // Weavers keep their places in line while they weave.
   totals: Map<Text, Int> = Map(),  // Has each connected player who has ever joined the line.
   latest: Panel? = none,           // A finished panel stays on show until the next begins.
+  seconds_left: Int = 0,           // The time that the mover has.
 }
 
 pub fn Loom.new() -> Loom { Loom {} }
@@ -36,6 +40,19 @@ pub fn Loom.run(edit self, name: Str, command: Command, seed: u64) -> List<Notic
     :who => [:only(name, @standings())]
     :help => [:only(name, protocol.help)]
   }
+}
+
+// Call this once a second. A mover who runs out of time is taken out of the line.
+pub fn Loom.tick(edit self) -> List<Notice> {
+  if not @is_busy() { return [] }
+  name = (@latest else panic("a busy loom has a panel")).mover().name
+  @seconds_left -= 1
+  if @seconds_left == warning_seconds {
+    return [:only(name, "You have {warning_seconds} seconds left.")]
+  }
+
+  if @seconds_left > 0 { return [] }
+  @step_out(name, "{name} ran out of time, and is out of the line until they type join.")
 }
 
 // ## The line
@@ -112,6 +129,7 @@ fn explain(game: Panel, illegal: IllegalMove) -> Text {
 
 // Moves for weavers who have left the line, until it's a player's turn or the panel is finished.
 fn Loom.next_turn(edit self) -> List<Notice> {
+  @seconds_left = turn_seconds
   var notices = List<Notice>()
   edit game = @latest else panic("only a panel has turns")
   while game.phase() is not :finished {

@@ -66,3 +66,30 @@ fn told_to_others(seed: u64, anns_motif: Motif) -> List<Notice> {
 test "what others are told doesn't depend on my motif" (seed: u64, motif: Motif) {
   expect told_to_others(seed, motif) == told_to_others(seed, :stairs)
 }
+
+type Seat = Int where 0 <= it < 3
+type Event = typed(Seat, Command) | good_move | hang_up(Seat) | minute
+
+test "whatever happens, a refusal changes nothing and the loom comes free in time" (
+  events: List<Event>,
+  seed: u64,
+) {
+  var loom = lined_up(names)
+  _ = loom.run("ann", :start, seed)
+  for event in events {
+    before = copy loom
+    match event {
+      :typed(seat, command) => {
+        _ = loom.run(names[seat], command, seed) catch _ { expect loom == before }
+      }
+      :good_move => if loom.is_busy() { _ = loom.play_first_card() }
+      :hang_up(seat) => { _ = loom.disconnect(names[seat]) }
+      :minute => {
+        for _ in 0..60 { _ = loom.tick() }
+      }
+    }
+  }
+
+  for _ in 0..3 * 120 { _ = loom.tick() }
+  expect not loom.is_busy()
+}

@@ -3,6 +3,7 @@
 // Will the Cloth Hold, a weaving game for line-by-line clients. README.md says how to play.
 import cli
 import net
+import shared_state
 import tasks
 import server/listener
 import ./hall { SharedHall }
@@ -10,6 +11,12 @@ import ./talk
 
 data Options is cli.Cli {
   listen: net.Address,  // where players connect
+}
+
+fn run_turn_clock() {
+  while tasks.sleep(1s) is :woke {
+    shared_state.change(SharedHall, (state, tx) => state.tick(edit tx))
+  }
 }
 
 // The exit code is 2 for a bad option, and 1 for any other failure.
@@ -23,6 +30,7 @@ fn main() {
       port => Console.line("listening on {address.line_with_port(port)}"),
       connection => talk.handle_connection(edit connection),
       talk.send_goodbye,
+      background: run_turn_clock,
     )
     if not has_listened { tasks.quit(1) }
   }

@@ -134,3 +134,18 @@ test "nobody can use an absent weaver's name until the panel is finished" {
     enter("ann")
   })
 }
+
+test "a quiet weaver is warned, and after two minutes the loom moves on" {
+  with_server(() => {
+    _ = start_panel()
+    wait(115s)
+    expect receive("ann") == "You have 20 seconds left.\n"
+    wait(6s)
+    expect receive("ann").starts_with("ann ran out of time")
+
+    wait(110s)
+    expect not receive("bob").contains("bob ran out of time")
+    wait(10s)
+    expect receive("bob").contains("The panel is cut")
+  })
+}
