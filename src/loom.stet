@@ -36,6 +36,7 @@ pub fn Loom.run(edit self, name: Str, command: Command, seed: u64) -> List<Notic
     :start => @start(name, panel.deal(seed))
     :draft(card) => @move("{name} takes {card}.", game => game.draft(name, card))
     :weave(card) => @move("{name} weaves {card}.", game => game.weave(name, card))
+    :preview(card) => [:only(name, @preview(name, card))]
     :look => [:only(name, @view_for(name))]
     :who => [:only(name, @standings())]
     :help => [:only(name, protocol.help)]
@@ -169,4 +170,14 @@ fn Loom.view_for(self, name: Str) -> Text {
   if game.phase() is :finished { return views.verdict(game) }
   motif = views.secret_motif(game, name) else return views.board(game)
   "{motif}\n{views.board(game)}"
+}
+
+fn Loom.preview(self, name: Str, card: Str) -> Text {
+  if not @is_busy() { fail Refusal { reason: "No panel is under way." } }
+  game = @latest else panic("a busy loom has a panel")
+  if not (game.market.has(card) or game.weavers.any(weaver => weaver.hand.has(card))) {
+    fail Refusal { reason: "That card isn't in play." }
+  }
+
+  views.preview(game, name, card)
 }

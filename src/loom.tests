@@ -55,6 +55,7 @@ fn told_to_others(seed: u64, anns_motif: Motif) -> List<Notice> {
   var notices = loom.start("ann", dealt)
   for _ in 0..11 {
     notices.append(loom.play_first_card())
+    notices.append(loom.run("bob", :preview(dealt.market[8]), 0))
     for name in names + ["di"] {
       notices.append(loom.run(name, :look, 0) + loom.run(name, :who, 0))
     }

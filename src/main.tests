@@ -111,6 +111,7 @@ test "a mistake is explained only to the player who made it" {
     expect send("ann", "weave 12") == "The draft isn't over. Type take CARD.\n"
     expect send("ann", "start") == "A panel is already under way.\n"
     expect send("ann", "join") == "You're already in line.\n"
+    expect send("ann", "try 7") == "That card isn't in play.\n"
     expect send("ann", "knit") == "That isn't a command. Type help.\n"
     expect receive("bob") == ""
   })

@@ -19,7 +19,16 @@ test "a name is one short, plain word" {
   expect parse_name(each("", "ann lee", "abcdefghijklm", "a\rb", "änn")) is none
 }
 
-pub type Command = join | leave | start | draft(Text) | weave(Text) | look | who | help
+pub type Command =
+  | join
+  | leave
+  | start
+  | draft(Text)
+  | weave(Text)
+  | preview(Text)
+  | look
+  | who
+  | help
 
 pub fn parse_command(line: Str) -> Command? {
   match line.words().list() {
@@ -28,6 +37,7 @@ pub fn parse_command(line: Str) -> Command? {
     ["start"] => :start
     ["take", card] => :draft(card)
     ["weave", card] => :weave(card)
+    ["try", card] => :preview(card)
     ["look"] => :look
     ["who"] => :who
     ["help"] => :help
@@ -49,6 +59,7 @@ pub const help = """
     start         begin a panel for the first three in line
     take CARD     draft a card
     weave CARD    weave a row with a card from your hand
+    try CARD      see in private what a card would do as the next row
     look          show the loom and your motif
     who           show the line and the points
     help, quit

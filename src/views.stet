@@ -89,6 +89,27 @@ fn describe_split(fabric: Cloth) -> Text? {
   "  Lifts away: {name_layer(is_upper, true)}\n  Left beneath: {name_layer(is_upper, false)}"
 }
 
+// What a card would do if it were the next row.
+pub fn preview(game: Panel, viewer: Str, card: Str) -> Text {
+  row = game.fabric.rows.size
+  var fabric = copy game.fabric
+  fabric.weave(game.threading.row_for(card))
+
+  var lines: List<Text> = [draw_cloth(game), draw_card(game, card)]
+  if game.seat_of(viewer) is some(seat) and game.motif(seat, viewer) is some(motif) {
+    completed = motifs.find(fabric, motif).filter(place => place.row + 1 == row)
+    lines.push("That would complete your motif {name_places(completed)}.")
+  }
+
+  lines.push("It would add {snags.in_row(fabric, row).size.with_noun("snag", "snags")}.")
+  lines.push(match describe_split(fabric) {
+    some(split) => "If the panel ended there, it would fall apart.\n{split}"
+    none => "If the panel ended there, it would hold."
+  })
+
+  lines.join("\n")
+}
+
 pub fn verdict(game: Panel) -> Text {
   require game.phase() is :finished
 

@@ -63,3 +63,15 @@ test "equal scores share the panel" {
   earned = score.for_seat(finished(twill), 0)
   expect name_winners(finished(twill), [earned, earned]) == "ann and bob share the panel."
 }
+
+test "a preview shows a row's motifs, snags and risk" {
+  var game = drafted(twill)
+  for row in 0..2 { game.weave(samples.names[row], twill[row]) }
+  expect preview(game, "ann", "34").contains("""
+         34  . . # # . . . . # # . .
+    That would complete your motif at B2 H2.
+    It would add 1 snag.
+    If the panel ended there, it would fall apart.
+    """)
+  expect not preview(game, "cy", "34").contains("motif")
+}
