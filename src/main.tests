@@ -150,3 +150,18 @@ test "a quiet weaver is warned, and after two minutes the loom moves on" {
     expect receive("bob").contains("The panel is cut")
   })
 }
+
+test "a flood of commands is slowed down, and none is lost" {
+  with_server(() => {
+    for name in ["ann", "bob"] { enter(name) }
+    since = checkpoint()
+    _ = send("ann", "join\nleave\n".repeat(50))
+    var seen = ""
+    while seen.count("\n") < 100 and checkpoint().at - since.at < 20_000 {
+      seen.add(receive("bob"))
+    }
+
+    expect seen.count("ann leaves the line.") == 50
+    expect checkpoint().at - since.at >= 7_000
+  })
+}

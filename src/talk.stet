@@ -1,11 +1,16 @@
 // Handles one connection: it asks for a name, and then passes lines to and from the hall.
 import net
+import rate_limit { Bucket, BucketLimit }
 import shared_state
+import tasks
 import server/listener
 import ./hall { SharedHall }
 import ./protocol
 
 const max_line_size = 256
+
+// One line can send text to everyone, so a client that types faster than this is slowed down.
+const pace = BucketLimit { n: 10, per: 1s, burst: 30 }
 
 pub const options: listener.Options = listener.Options {
   max_connections: 500,
@@ -25,6 +30,7 @@ fn exit_hall(name: Str) {
 pub fn handle_connection(edit connection: listener.Connection) {
   guest = admit(edit connection) else return
   connection.idle_timeout = forever  // A guest may only watch. TCP keepalive drops a dead one.
+  var allowance = Bucket.full(pace, Clock.monotonic())
   loop {
     outbox = shared_state.change(SharedHall, (state, _) => state.take_outbox(guest.name))
     connection.send(outbox.text)
@@ -36,6 +42,11 @@ pub fn handle_connection(edit connection: listener.Connection) {
       hall.output_signal(guest.name),
       () => shared_state.read(SharedHall, state => state.has_output(guest.name)),
     ) else continue
+
+    while allowance.try_take(pace, Clock.monotonic()) is :wait(pause) {
+      connection.flush()
+      if tasks.sleep(pause) is not :woke { return }
+    }
 
     typed = line.utf8_lossy().trim().lower_ascii()
     if typed.is_empty() { continue }
