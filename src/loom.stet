@@ -101,9 +101,7 @@ fn Loom.start(edit self, name: Str, dealt: panel.Deal) -> List<Notice> {
   names = @line.first_items(panel.max_weavers)
   game = Panel(names, dealt)
   var notices: List<Notice> = [:everyone("A new panel for {names.join(", ")}.")]
-  for weaver in names {
-    notices.push(:only(weaver, views.secret_motif(game, weaver) else panic("a weaver has a motif")))
-  }
+  for weaver in names { notices.push(tell_motif(game, weaver)) }
 
   @latest = game
   notices + @next_turn()
@@ -134,7 +132,7 @@ fn Loom.next_turn(edit self) -> List<Notice> {
   var notices = List<Notice>()
   edit game = @latest else panic("only a panel has turns")
   while game.phase() is not :finished {
-    if @line.has(game.mover().name) { return notices + [:everyone(views.board(game))] }
+    if @line.has(game.mover().name) { return notices + announce_turn(game) }
     notices.push(:everyone(stand_in(edit game) catch _ { panic("the first card is a legal move") }))
   }
 
@@ -149,6 +147,16 @@ fn Loom.next_turn(edit self) -> List<Notice> {
   }
 
   notices + [:everyone("{views.verdict(game)}\n{@standings()}\nType start for another panel.")]
+}
+
+// After the first turn, the mover is reminded of their motif, which has scrolled away.
+fn announce_turn(game: Panel) -> List<Notice> {
+  board = Notice.everyone(views.board(game))
+  if game.cards_drafted == 0 { [board] } else { [tell_motif(game, game.mover().name), board] }
+}
+
+fn tell_motif(game: Panel, weaver: Str) -> Notice {
+  :only(weaver, views.secret_motif(game, weaver) else panic("a weaver has a motif"))
 }
 
 // This takes no account of the absent weaver's motif, which a clever choice would give away.

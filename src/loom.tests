@@ -94,3 +94,9 @@ test "whatever happens, a refusal changes nothing and the loom comes free in tim
   for _ in 0..3 * 120 { _ = loom.tick() }
   expect not loom.is_busy()
 }
+
+test "the mover is reminded of their motif" {
+  var loom = lined_up(names[..2])
+  _ = loom.start("ann", panel.Deal { ..panel.deal(0), motifs: [:stairs, :rain] })
+  expect loom.play_first_card()[1] is :only("bob", text) and text.contains("rain")
+}
