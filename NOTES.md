@@ -13,3 +13,16 @@
 5. Nobody else learns my motif before the panel is finished.
 6. Nobody moves out of turn, or weaves a card that they didn't draft.
 7. A player who leaves or goes quiet can't hold up the loom.
+
+## Other rules
+- The draft goes along the seats and back (1 2 3 3 2 1), and the weaving goes round (1 2 3 1 2 3). Hands are face up.
+- Each panel has one of four threadings, and its weavers' motifs differ. A motif doesn't count mirrored, on the back or across the edge, and a loose stretch ends at the edge.
+- If a cloth can be split in several ways, one of them is named.
+- The highest score wins a panel, even a failed one, and equal scores share it.
+- Anyone in line may start a panel. Afterward, its first weaver goes to the back of the line.
+- A turn lasts two minutes, with a warning 20 seconds before the end. A player who runs out of time is taken out of the line.
+- The loom plays the first card for a weaver who is out of the line. If they're still connected, `join` gives them their turns back.
+- A weaver who disconnects can't return to that panel, and their name stays taken until it's finished.
+- A name is 1 to 12 of a-z and 0-9. Names and commands ignore case.
+- A connection is closed for a bad name, a minute's silence before giving one, a line over 256 bytes or unfinished after five minutes, or falling 64 KB behind. A mistyped command doesn't close it.
+- The hall holds 500 connections. Each may send 30 commands at once, and is then slowed to 10 a second.
