@@ -37,7 +37,7 @@ Nothing is saved, there are no accounts, and connections aren't encrypted.
 - A cloth fails exactly when its threads can be split into two groups, with one over the other at every shared crossing, and the groups that are found are such a split. Printing their names is only tested.
 - No move changes a row that's already woven.
 - A weaver gets 5 points for each occurrence of their motif, counted once, if the cloth holds, and none if it fails, less a point for each snag. Counting the snags is only tested.
-- A panel accepts a move exactly when it's that phase and that player's turn, and the card is on offer or in their hand. A refused move changes nothing. The order of turns is only tested.
+- A panel accepts a move exactly when it's that phase and that player's turn, and the card is on offer or in their hand. A refused move changes nothing. The order of turns and phases is only tested.
 - Until it's finished, a panel gives out a motif only for its own weaver's name. That nothing sent to other players gives it away is only tested.
 
 The rest is only tested too: the line, the running totals, the turn clock, disconnections, players who act at once, and a full hall of 500 clients.

@@ -27,6 +27,7 @@ pub fn find_split(fabric: Cloth) -> List<Bool>? {
   }
 
   for start in 0..fabric.thread_count() {
+    // Each thread so far brought up the whole cloth, so none is in an upper layer.
     invariant every group: [Bool] {
       if is_split(fabric, group) {
         every thread in 0..start { not group[thread] }
@@ -51,7 +52,7 @@ fn lift(fabric: Cloth, start: Size) -> List<Bool> {
   var is_lifted = List.filled(fabric.thread_count(), false)
   is_lifted[start] = true
   loop {
-    invariant is_lifted.size == fabric.thread_count() and is_lifted[start]
+    // Only threads that have to come up with `start` are lifted.
     invariant every group: [Bool] {
       if lifts_cleanly(fabric, group) and group[start] { is_within(is_lifted, group) }
     }

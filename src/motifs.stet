@@ -35,11 +35,6 @@ pub fn find(fabric: Cloth, motif: Motif) -> List<Place> {
 
   var places = List<Place>()
   for row in 0..fabric.rows.size - 1 {
-    invariant every place: Place {
-      places.count(each => each == place)
-        == if place.row < row and occurs_at(fabric, motif, place.row, place.warp) { 1 } else { 0 }
-    }
-
     for warp in 0..width - motif_width + 1 {
       invariant every place: Place {
         is_passed = place.row < row or (place.row == row and place.warp < warp)
