@@ -41,9 +41,30 @@ pub type Panel {
     @fabric.rows.size >= old @fabric.rows.size
       and @fabric.rows[..old @fabric.rows.size] == old @fabric.rows
   }
+  // Nor do the seats, the motifs or the threading.
+  claim every method { @has_same_setup(old self) }
+
+pub spec fn Panel.has_same_setup(self, other: Panel) -> Bool {
+  @threading == other.threading
+    and @motifs == other.motifs
+    and @weavers.size == other.weavers.size
+    and every seat, weaver in @weavers { weaver.name == other.weavers[seat].name }
+}
+
+spec fn Panel.has_same_hands_except(self, other: Panel, mover_seat: Int) -> Bool {
+  @weavers.size == other.weavers.size and every seat, weaver in @weavers {
+    seat == mover_seat or weaver.hand == other.weavers[seat].hand
+  }
+}
 
 pub fn Panel.new(names: [Text], dealt: Deal) -> Panel {
   require 1 <= names.size <= dealt.motifs.size
+  claim result.threading == dealt.threading and result.market == dealt.market
+  claim result.cards_drafted == 0 and result.fabric.rows.is_empty()
+  claim result.weavers.size == names.size and result.motifs == dealt.motifs
+  claim every seat, weaver in result.weavers {
+    weaver.name == names[seat] and weaver.hand.is_empty()
+  }
 
   Panel {
     threading: dealt.threading,
@@ -82,6 +103,8 @@ pub fn Panel.draft(edit self, name: Str, card: Card) fails IllegalMove {
   }
 
   claim if succeeds { is_permutation(@market + [card], old @market) }
+  claim if succeeds { @cards_drafted == old @cards_drafted + 1 }
+  claim @has_same_hands_except(old self, old @seat_to_move()) and @fabric == old @fabric
 
   if @phase() is not :drafting { fail IllegalMove.wrong_phase }
   if @mover().name != name { fail IllegalMove.out_of_turn }
@@ -103,6 +126,9 @@ pub fn Panel.weave(edit self, name: Str, card: Card) fails IllegalMove {
     is_permutation(@weavers[old @seat_to_move()].hand + [card], old @mover().hand)
   }
 
+  claim @has_same_hands_except(old self, old @seat_to_move())
+  claim @market == old @market and @cards_drafted == old @cards_drafted
+
   if @phase() is not :weaving { fail IllegalMove.wrong_phase }
   if @mover().name != name { fail IllegalMove.out_of_turn }
   seat = @seat_to_move()
@@ -117,6 +143,7 @@ pub fn Panel.motif(self, seat: Size, viewer: Str?) -> Motif? {
 
   // **A motif is secret until the panel is finished.**
   claim (result is not none) == (@phase() is :finished or viewer == @weavers[seat].name)
+  claim if result is some(motif) { motif == @motifs[seat] }
 
   if @phase() is :finished or viewer == @weavers[seat].name { @motifs[seat] } else { none }
 }

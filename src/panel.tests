@@ -51,3 +51,8 @@ test "a motif is shown to its weaver, and to everyone at the end" {
   expect drafted(twill).motif(0, none) is none
   expect finished(twill).motif(0, none) == :stairs
 }
+
+test "each weaver is shown the motif that was dealt to their seat" (seed: u64) {
+  seat = each(0, 1, 2)
+  expect Panel(names, deal(seed)).motif(seat, names[seat]) == deal(seed).motifs[seat]
+}
