@@ -35,7 +35,9 @@ pub type Panel {
   pub readonly fabric: Cloth = Cloth.new(),
   motifs: List<Motif>,
 }
-  claim 1 <= @weavers.size <= @motifs.size
+  claim 1 <= @weavers.size <= 3 and @weavers.size <= @motifs.size
+  // Six cards are drafted, and only then are six rows woven.
+  claim @cards_drafted <= 6 and @fabric.rows.size <= if @cards_drafted == 6 { 6 } else { 0 }
   // **Rows already woven never change.**
   claim every method {
     @fabric.rows.size >= old @fabric.rows.size
@@ -43,6 +45,17 @@ pub type Panel {
   }
   // Nor do the seats, the motifs or the threading.
   claim every method { @has_same_setup(old self) }
+
+pub spec fn Panel.moves_made(self) -> Int { @cards_drafted + @fabric.rows.size }
+
+// The seat that makes each of a panel's twelve moves, as NOTES.md gives them.
+spec fn turn_order(weaver_count: Int) -> [Int] {
+  match weaver_count {
+    1 => [0, 0, 0, 0, 0, 0, 0, 0, 0, 0, 0, 0]
+    2 => [0, 1, 1, 0, 0, 1, 0, 1, 0, 1, 0, 1]
+    else => [0, 1, 2, 2, 1, 0, 0, 1, 2, 0, 1, 2]
+  }
+}
 
 pub spec fn Panel.has_same_setup(self, other: Panel) -> Bool {
   @threading == other.threading
@@ -58,7 +71,7 @@ spec fn Panel.has_same_hands_except(self, other: Panel, mover_seat: Int) -> Bool
 }
 
 pub fn Panel.new(names: [Text], dealt: Deal) -> Panel {
-  require 1 <= names.size <= dealt.motifs.size
+  require 1 <= names.size <= max_weavers, names.size <= dealt.motifs.size
   claim result.threading == dealt.threading and result.market == dealt.market
   claim result.cards_drafted == 0 and result.fabric.rows.is_empty()
   claim result.weavers.size == names.size and result.motifs == dealt.motifs
@@ -75,6 +88,9 @@ pub fn Panel.new(names: [Text], dealt: Deal) -> Panel {
 }
 
 pub fn Panel.phase(self) -> Phase {
+  claim (result is :drafting) == (@moves_made() < 6)
+  claim (result is :finished) == (@moves_made() == 12)
+
   if @cards_drafted < row_count { return :drafting }
   if @fabric.rows.size < row_count { :weaving } else { :finished }
 }
@@ -87,12 +103,19 @@ pub fn Panel.seat_for_row(self, row: Size) -> Size { row % @weavers.size }
 
 // The draft goes along the seats and back again, and the weaving goes round them.
 pub fn Panel.seat_to_move(self) -> Size {
+  claim result < @weavers.size
+  claim if @moves_made() < 12 { result == turn_order(@weavers.size)[@moves_made()] }
+
   if @phase() is not :drafting { return @seat_for_row(@fabric.rows.size) }
   (round, step) = (@cards_drafted / @weavers.size, @cards_drafted % @weavers.size)
   if round % 2 == 0 { step } else { @weavers.size - 1 - step }
 }
 
-pub fn Panel.mover(self) -> read Weaver { @weavers[@seat_to_move()] }
+pub fn Panel.mover(self) -> read Weaver {
+  claim result == @weavers[@seat_to_move()]
+
+  @weavers[@seat_to_move()]
+}
 
 pub fn Panel.draft(edit self, name: Str, card: Card) fails IllegalMove {
   claim succeeds
