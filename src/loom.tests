@@ -1,9 +1,9 @@
 import ./motifs { Motif }
 import ./samples { names, twill }
 
-fn lined_up(players: [Text]) -> Loom {
+fn lined_up(line: [Text]) -> Loom {
   var loom = Loom.new()
-  for name in players { _ = loom.join(name) }
+  for name in line { _ = loom.join(name) }
   loom
 }
 
@@ -40,36 +40,95 @@ test "the loom moves for a weaver who has left, until they join again" {
 }
 
 test "a panel is finished whenever all of its weavers go" {
-  players = names[..each(1, 2, 3)]
-  var loom = lined_up(players)
+  weavers = names[..each(1, 2, 3)]
+  var loom = lined_up(weavers)
   _ = loom.run("ann", :start, 7)
   for _ in 0..each(0..12) { _ = loom.play_first_card() }
-  for name in players { _ = loom.disconnect(name) }
+  for name in weavers { _ = loom.disconnect(name) }
   expect not loom.is_busy() and loom.totals.is_empty()
 }
 
-// Returns all that anyone but ann is told before the last row.
-fn told_to_others(seed: u64, anns_motif: Motif) -> List<Notice> {
-  var loom = lined_up(names), dealt = panel.deal(seed)
-  dealt.motifs[0] = anns_motif
-  var notices = loom.start("ann", dealt)
-  for _ in 0..11 {
-    notices.append(loom.play_first_card())
-    notices.append(loom.run("bob", :preview(dealt.market[8]), 0))
-    for name in names + ["di"] {
-      notices.append(loom.run(name, :look, 0) + loom.run(name, :who, 0))
+test "the mover is reminded of their motif" {
+  var loom = lined_up(names[..2])
+  _ = loom.start("ann", panel.Deal { ..panel.deal(0), motifs: [:stairs, :rain] })
+  expect loom.play_first_card()[1] is :only("bob", text) and text.contains("rain")
+}
+
+// ## Whatever the players do
+
+const players: List<Text> = ["ann", "bob", "cy", "di"]
+
+type Player = Int where 0 <= it < 4
+type Pick = Int where 0 <= it < 9
+type Seconds = Int where 1 <= it <= 130
+
+// A generated Command seldom names a real card, so `reach` picks one of those that were dealt.
+type Event =
+  | typed(Player, Command)
+  | reach(Player, Pick)
+  | good_move
+  | hang_up(Player)
+  | silence(Seconds)
+
+// Returns all that's said, including a refusal.
+fn Loom.answer(edit self, name: Str, command: Command, seed: u64) -> List<Notice> {
+  @run(name, command, seed) catch refusal { [:only(name, refusal.reason)] }
+}
+
+fn Loom.undergo(edit self, event: Event, seed: u64) -> List<Notice> {
+  match event {
+    :typed(player, command) => @answer(players[player], command, seed)
+    :reach(player, pick) => {
+      (name, card) = (players[player], panel.deal(seed).market[pick])
+      is_drafting = @latest is some(game) and game.phase() is :drafting
+      @answer(name, if is_drafting { :draft(card) } else { :weave(card) }, seed)
     }
+    :good_move => if @is_busy() { @play_first_card() } else { [] }
+    :hang_up(player) => @disconnect(players[player])
+    :silence(seconds) => List.filled_by(seconds, _ => @tick()).flat_map(notices => notices)
+  }
+}
+
+// Returns all that anyone but the weaver in `seat` is told before the verdict. After the events,
+// the remaining weavers run out of time.
+fn told_to_others(seat: Size, motif: Motif, events: [Event], seed: u64) -> List<Notice> {
+  var loom = lined_up(names), dealt = panel.deal(seed)
+  dealt.motifs[seat] = motif
+  var notices = loom.start("ann", dealt)
+  for event in events + List.filled(3, Event.silence(120)) {
+    for name in players {
+      for command in [Command.look, :who, :help, :start, :preview(dealt.market[8])] {
+        notices.append(loom.answer(name, command, seed))
+      }
+    }
+
+    notices.append(loom.undergo(event, seed))
+    if not loom.is_busy() { break }
   }
 
-  notices.filter(notice => notice is not :only("ann", _))
+  expect notices.pop() is some(:everyone(verdict)) and verdict.contains("The panel is cut")
+  notices.filter(notice => not (notice is :only(name, _) and name == names[seat]))
+}
+
+fn expect_secrets_kept(motif: Motif, events: [Event], seed: u64) {
+  seat = each(0, 1, 2)
+  expect told_to_others(seat, motif, events, seed) == told_to_others(seat, :stairs, events, seed)
 }
 
 test "what others are told doesn't depend on my motif" (seed: u64, motif: Motif) {
-  expect told_to_others(seed, motif) == told_to_others(seed, :stairs)
+  expect_secrets_kept(motif, List.filled(12, Event.good_move), seed)
 }
 
-type Seat = Int where 0 <= it < 3
-type Event = typed(Seat, Command) | good_move | hang_up(Seat) | minute
+test "my motif stays secret, whoever leaves, hangs up or runs out of time" {
+  moves = List.filled(each(0, 4, 6, 10), Event.good_move)
+  player = each(0, 1, 2)
+  departure: Event = each(:typed(player, :leave), :hang_up(player), :silence(120))
+  expect_secrets_kept(:rain, moves + [departure, :good_move, :typed(player, :join)], 7)
+}
+
+test "my motif stays secret, whatever anyone does" (events: List<Event>, seed: u64, motif: Motif) {
+  expect_secrets_kept(motif, events, seed)
+}
 
 test "whatever happens, a refusal changes nothing and the loom comes free in time" (
   events: List<Event>,
@@ -79,24 +138,13 @@ test "whatever happens, a refusal changes nothing and the loom comes free in tim
   _ = loom.run("ann", :start, seed)
   for event in events {
     before = copy loom
-    match event {
-      :typed(seat, command) => {
-        _ = loom.run(names[seat], command, seed) catch _ { expect loom == before }
-      }
-      :good_move => if loom.is_busy() { _ = loom.play_first_card() }
-      :hang_up(seat) => { _ = loom.disconnect(names[seat]) }
-      :minute => {
-        for _ in 0..60 { _ = loom.tick() }
-      }
+    if event is :typed(player, command) {
+      _ = loom.run(players[player], command, seed) catch _ { expect loom == before }
+    } else {
+      _ = loom.undergo(event, seed)
     }
   }
 
   for _ in 0..3 * 120 { _ = loom.tick() }
   expect not loom.is_busy()
-}
-
-test "the mover is reminded of their motif" {
-  var loom = lined_up(names[..2])
-  _ = loom.start("ann", panel.Deal { ..panel.deal(0), motifs: [:stairs, :rain] })
-  expect loom.play_first_card()[1] is :only("bob", text) and text.contains("rain")
 }
