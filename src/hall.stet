@@ -25,6 +25,10 @@ pub fn new() -> SharedState<Hall> { shared_state.new(Hall {}, Hall.visit_tables)
 // Returns false if the name is taken. A weaver's name stays taken until their panel is finished,
 // even if they've gone, or a stranger could use it to see their motif.
 pub fn Hall.enter(edit self, edit tx: Tx, name: Str) -> Bool {
+  // **Nobody gets the name of a player who is here, or of an unfinished panel's weaver.**
+  claim result == not (old @outboxes.has(name) or old @loom.has_seated(name))
+  claim if result { @outboxes.has(name) }
+
   if @outboxes.has(name) or @loom.is_weaving(name) { return false }
   @outboxes.put(name, Outbox {})
   @tell(edit tx, name, "Welcome, {name}.\n{protocol.help}")

@@ -1,3 +1,52 @@
+import ./panel
+import ./samples { names }
+
+const seed: u64 = 7
+
+// The three weavers have started a panel, and di is watching.
+fn hall_with_panel(edit tx: Tx) -> Hall {
+  var hall = Hall {}
+  for name in names + ["di"] { expect hall.enter(edit tx, name) }
+  for name in names { hall.respond(edit tx, name, "join", seed) }
+  hall.respond(edit tx, "ann", "start", seed)
+  hall
+}
+
+test "each weaver's name stays taken until the panel is finished" {
+  var tx = Tx.for_test(), hall = hall_with_panel(edit tx)
+  absent = names[each(0, 1, 2)]
+  hall.exit(edit tx, absent)
+  for _ in 0..2 * 120 {
+    expect not hall.enter(edit tx, absent)
+    hall.tick(edit tx)
+  }
+
+  expect hall.enter(edit tx, absent)
+}
+
+test "a watcher's name is free as soon as they've gone, even if they were in line" {
+  var tx = Tx.for_test(), hall = hall_with_panel(edit tx)
+  hall.respond(edit tx, "di", "join", seed)
+  hall.exit(edit tx, "di")
+  expect hall.enter(edit tx, "di")
+}
+
+test "a motif reaches only its own weaver's outbox" {
+  var tx = Tx.for_test(), hall = hall_with_panel(edit tx)
+  dealt = panel.deal(seed)
+  for at, name in ["ann", "bob", "cy", "cy", "bob", "ann"] {
+    hall.respond(edit tx, name, "take {dealt.market[at]}", seed)
+    for asker in names + ["di"] { hall.respond(edit tx, asker, "look", seed) }
+  }
+
+  for _ in 0..2 * 120 { hall.tick(edit tx) }
+  for reader in names + ["di"] {
+    text = hall.take_outbox(reader).text
+    expect text.contains("bob ran out of time")
+    for seat, motif in dealt.motifs { expect text.contains(motif.name) == (reader == names[seat]) }
+  }
+}
+
 test "a client that falls too far behind is cut off" {
   var hall = Hall {}, tx = Tx.for_test()
   expect hall.enter(edit tx, "ann")

@@ -24,7 +24,15 @@ pub fn Loom.new() -> Loom { Loom {} }
 
 fn Loom.is_busy(self) -> Bool { @latest is some(game) and game.phase() is not :finished }
 
+pub spec fn Loom.has_seated(self, name: Str) -> Bool {
+  @latest is some(game)
+    and game.moves_made() < 12
+    and any weaver in game.weavers { weaver.name == name }
+}
+
 pub fn Loom.is_weaving(self, name: Str) -> Bool {
+  claim result == @has_seated(name)
+
   @is_busy() and @latest is some(game) and game.seat_of(name) is not none
 }
 
