@@ -1,5 +1,7 @@
 // The one loom: who is in line for it, and the panel that's on it. Nothing here waits or sends, so
 // each method returns the notices that it causes.
+part loom_terms
+
 import ./panel { IllegalMove, Panel }
 import ./protocol { Command }
 import ./score
@@ -14,21 +16,39 @@ pub type Notice = everyone(Text) | only(name: Text, text: Text)
 pub data Refusal { reason: Text }
 
 pub type Loom {
-  line: List<Text> = [],           // Weavers keep their places in line while they weave.
-  totals: Map<Text, Int> = Map(),  // Has each connected player who has ever joined the line.
-  latest: Panel? = none,           // A finished panel stays on show until the next begins.
-  seconds_left: Int = 0,           // The time that the mover has.
+  line: List<Text> = [],             // Weavers keep their places in line while they weave.
+  totals: Map<Text, Int> = Map(),    // Has each connected player who has ever joined the line.
+  latest: Panel? = none,             // A finished panel stays on show until the next begins.
+  seconds_left: Int = turn_seconds,  // The time that the mover has.
 }
+  claim 1 <= @seconds_left <= 120
+  // A panel stays on the loom until it's finished, and **its rows never change.**
+  claim every pub method {
+    if old @moves_left() > 0 { @continues(old self) }
+  }
+  // **The loom never waits for someone who has left the line.**
+  claim every pub method {
+    if old @waits_only_for_line() { @waits_only_for_line() }
+  }
+  // **Only a move restarts the clock,** so nobody can put off the end of a panel.
+  claim every pub method {
+    if @moves_left() == old @moves_left() {
+      @seconds_left <= old @seconds_left
+    } else {
+      @seconds_left == 120
+    }
+  }
+  claim every pub method {
+    if old @moves_left() > 0 { @longest_wait() <= old @longest_wait() }
+  }
 
-pub fn Loom.new() -> Loom { Loom {} }
+pub fn Loom.new() -> Loom {
+  claim result.moves_left() == 0
+
+  Loom {}
+}
 
 fn Loom.is_busy(self) -> Bool { @latest is some(game) and game.phase() is not :finished }
-
-pub spec fn Loom.has_seated(self, name: Str) -> Bool {
-  @latest is some(game)
-    and game.moves_made() < 12
-    and any weaver in game.weavers { weaver.name == name }
-}
 
 pub fn Loom.is_weaving(self, name: Str) -> Bool {
   claim result == @has_seated(name)
@@ -38,6 +58,9 @@ pub fn Loom.is_weaving(self, name: Str) -> Bool {
 
 // `seed` decides the deal, if this command starts a panel.
 pub fn Loom.run(edit self, name: Str, command: Command, seed: u64) -> List<Notice> fails Refusal {
+  claim if fails { identical(self, old self) }
+  claim if @moves_left() == old @moves_left() { @seconds_left == old @seconds_left }
+
   match command {
     :join => @join(name)
     :leave => @leave(name)
@@ -53,15 +76,29 @@ pub fn Loom.run(edit self, name: Str, command: Command, seed: u64) -> List<Notic
 
 // Call this once a second. A mover who runs out of time is taken out of the line.
 pub fn Loom.tick(edit self) -> List<Notice> {
-  if not @is_busy() { return [] }
-  name = (@latest else panic("a busy loom has a panel")).mover().name
-  @seconds_left -= 1
-  if @seconds_left == warning_seconds {
-    return [:only(name, "You have {warning_seconds} seconds left.")]
+  // **Each second brings the end of the panel closer,** and it's never over 24 minutes away.
+  claim if old @moves_left() > 0 { 0 <= @longest_wait() < old @longest_wait() <= 24 * 60 }
+
+  // A mover gets all of their time, and no more.
+  claim if old @moves_left() > 0 {
+    if old @seconds_left > 1 {
+      identical(self, Loom { ..old self, seconds_left: old @seconds_left - 1 })
+    } else {
+      @moves_left() < old @moves_left()
+    }
+  } else {
+    identical(self, old self)
   }
 
-  if @seconds_left > 0 { return [] }
-  @step_out(name, "{name} ran out of time, and is out of the line until they type join.")
+  if not @is_busy() { return [] }
+  name = (@latest else panic("a busy loom has a panel")).mover().name
+  if @seconds_left == 1 {
+    return @step_out(name, "{name} ran out of time, and is out of the line until they type join.")
+  }
+
+  @seconds_left -= 1
+  if @seconds_left != warning_seconds { return [] }
+  [:only(name, "You have {warning_seconds} seconds left.")]
 }
 
 // ## The line
@@ -80,6 +117,8 @@ fn Loom.leave(edit self, name: Str) -> List<Notice> {
 }
 
 pub fn Loom.disconnect(edit self, name: Str) -> List<Notice> {
+  claim if @moves_left() == old @moves_left() { @seconds_left == old @seconds_left }
+
   _ = @totals.swap_remove(name)
   if @line.has(name) { @step_out(name, "{name} has gone.") } else { [] }
 }
@@ -135,14 +174,32 @@ fn explain(game: Panel, illegal: IllegalMove) -> Text {
 }
 
 // Moves for weavers who have left the line, until it's a player's turn or the panel is finished.
-fn Loom.next_turn(edit self) -> List<Notice> {
-  @seconds_left = turn_seconds
+fn play_for_absent(edit game: Panel, line: [Text]) -> List<Notice> {
+  claim game.continues(old game)
+  claim game.moves_made() == 12 or line.has(game.mover().name)
+  claim if old game.moves_made() == 12 or line.has(old game.mover().name) {
+    game == old game
+  } else {
+    game.moves_made() > old game.moves_made()
+  }
+
   var notices = List<Notice>()
-  edit game = @latest else panic("only a panel has turns")
-  while game.phase() is not :finished {
-    if @line.has(game.mover().name) { return notices + announce_turn(game) }
+  while game.phase() is not :finished and not line.has(game.mover().name) {
+    invariant game.continues(old game)
+    invariant if old game.moves_made() == 12 or line.has(old game.mover().name) { game == old game }
+    invariant game == old game or game.moves_made() > old game.moves_made()
+
     notices.push(:everyone(stand_in(edit game) catch _ { panic("the first card is a legal move") }))
   }
+
+  notices
+}
+
+fn Loom.next_turn(edit self) -> List<Notice> {
+  @seconds_left = turn_seconds
+  edit game = @latest else panic("only a panel has turns")
+  notices = play_for_absent(edit game, @line)
+  if game.phase() is not :finished { return notices + announce_turn(game) }
 
   for seat, weaver in game.weavers {
     if edit @totals.get(weaver.name) is some(total) { total += score.for_seat(game, seat).points }

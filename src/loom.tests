@@ -48,6 +48,33 @@ test "a panel is finished whenever all of its weavers go" {
   expect not loom.is_busy() and loom.totals.is_empty()
 }
 
+test "nothing but a move restarts the clock" {
+  var loom = lined_up(names + ["di"])
+  _ = loom.run("ann", :start, 7)
+  for _ in 0..60 { _ = loom.tick() }
+  _ = loom.undergo(each(:typed(3, :leave), :hang_up(3), :typed(1, :leave), :hang_up(2)), 7)
+  _ = loom.run("eve", :join, 7)
+  for command in [Command.look, :join, :draft("7"), :preview(panel.deal(7).market[0])] {
+    _ = loom.answer("ann", command, 7)
+  }
+
+  expect loom.undergo(:silence(59), 7) == [:only("ann", "You have 20 seconds left.")]
+  expect loom.tick()[0] is :everyone(news) and news.starts_with("ann ran out of time")
+}
+
+test "a weaver who keeps joining again holds the loom for two minutes a turn" {
+  var loom = lined_up(names[..2]), seconds = 0
+  _ = loom.run("ann", :start, 7)
+  while loom.is_busy() and seconds < 10_000 {
+    _ = loom.tick()
+    seconds += 1
+    for name in names[..2] { _ = loom.answer(name, :join, 7) }
+  }
+
+  // Twice a weaver has two turns running, and the loom plays the second before they can join.
+  expect seconds == 10 * 120
+}
+
 test "the mover is reminded of their motif" {
   var loom = lined_up(names[..2])
   _ = loom.start("ann", panel.Deal { ..panel.deal(0), motifs: [:stairs, :rain] })

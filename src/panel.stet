@@ -57,11 +57,18 @@ spec fn turn_order(weaver_count: Int) -> [Int] {
   }
 }
 
-pub spec fn Panel.has_same_setup(self, other: Panel) -> Bool {
+spec fn Panel.has_same_setup(self, other: Panel) -> Bool {
   @threading == other.threading
     and @motifs == other.motifs
     and @weavers.size == other.weavers.size
     and every seat, weaver in @weavers { weaver.name == other.weavers[seat].name }
+}
+
+// This is the same panel as `earlier`, perhaps after some more moves.
+pub spec fn Panel.continues(self, earlier: Panel) -> Bool {
+  @has_same_setup(earlier)
+    and @moves_made() >= earlier.moves_made()
+    and earlier.fabric.rows.is_prefix_of(@fabric.rows)
 }
 
 spec fn Panel.has_same_hands_except(self, other: Panel, mover_seat: Int) -> Bool {
