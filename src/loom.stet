@@ -61,6 +61,26 @@ pub fn Loom.run(edit self, name: Str, command: Command, seed: u64) -> List<Notic
   claim if fails { identical(self, old self) }
   claim if @moves_left() == old @moves_left() { @seconds_left == old @seconds_left }
 
+  // **Only the mover can change a panel,** and nobody's cards are played while they're in line.
+  claim if old @moves_left() > 0 and not old @is_mover(name) { @latest == old @latest }
+  claim if old @moves_left() > 0 { @spares_others_in_line(old self, name) }
+  claim if command is :look | :who | :help | :preview(_) { identical(self, old self) }
+
+  // A move is accepted exactly when it's legal, and then it's the card that was asked for.
+  claim if command is :draft(card) {
+    succeeds == old @may_draft(name, card)
+      and if succeeds and old @waits_only_for_line() { @has_drafted(old self, card) }
+  }
+
+  claim if command is :weave(card) {
+    succeeds == old @may_weave(name, card) and if succeeds { @has_woven(old self, card) }
+  }
+
+  claim if command is :start {
+    succeeds == (old @moves_left() == 0 and old @line.has(name))
+      and if succeeds { @has_new_panel_for((old @line).first_items(3)) }
+  }
+
   match command {
     :join => @join(name)
     :leave => @leave(name)
@@ -80,6 +100,7 @@ pub fn Loom.tick(edit self) -> List<Notice> {
   claim if old @moves_left() > 0 { 0 <= @longest_wait() < old @longest_wait() <= 24 * 60 }
 
   // A mover gets all of their time, and no more.
+  claim if old @latest is some(game) { @spares_others_in_line(old self, game.mover().name) }
   claim if old @moves_left() > 0 {
     if old @seconds_left > 1 {
       identical(self, Loom { ..old self, seconds_left: old @seconds_left - 1 })
@@ -117,7 +138,12 @@ fn Loom.leave(edit self, name: Str) -> List<Notice> {
 }
 
 pub fn Loom.disconnect(edit self, name: Str) -> List<Notice> {
+  claim if not old @is_mover(name) {
+    @latest == old @latest and @seconds_left == old @seconds_left
+  }
+
   claim if @moves_left() == old @moves_left() { @seconds_left == old @seconds_left }
+  claim if old @moves_left() > 0 { @spares_others_in_line(old self, name) }
 
   _ = @totals.swap_remove(name)
   if @line.has(name) { @step_out(name, "{name} has gone.") } else { [] }
@@ -176,6 +202,10 @@ fn explain(game: Panel, illegal: IllegalMove) -> Text {
 // Moves for weavers who have left the line, until it's a player's turn or the panel is finished.
 fn play_for_absent(edit game: Panel, line: [Text]) -> List<Notice> {
   claim game.continues(old game)
+  claim every seat, weaver in (old game).weavers {
+    if line.has(weaver.name) { game.weavers[seat] == weaver }
+  }
+
   claim game.moves_made() == 12 or line.has(game.mover().name)
   claim if old game.moves_made() == 12 or line.has(old game.mover().name) {
     game == old game
@@ -186,6 +216,10 @@ fn play_for_absent(edit game: Panel, line: [Text]) -> List<Notice> {
   var notices = List<Notice>()
   while game.phase() is not :finished and not line.has(game.mover().name) {
     invariant game.continues(old game)
+    invariant every seat, weaver in (old game).weavers {
+      if line.has(weaver.name) { game.weavers[seat] == weaver }
+    }
+
     invariant if old game.moves_made() == 12 or line.has(old game.mover().name) { game == old game }
     invariant game == old game or game.moves_made() > old game.moves_made()
 

@@ -24,3 +24,49 @@ spec fn Loom.waits_only_for_line(self) -> Bool {
 spec fn Loom.longest_wait(self) -> Int {
   if @moves_left() == 0 { 0 } else { @seconds_left + 120 * (@moves_left() - 1) }
 }
+
+// ## Moves
+
+spec fn Loom.is_mover(self, name: Str) -> Bool {
+  @latest is some(game) and game.moves_made() < 12 and game.mover().name == name
+}
+
+spec fn Loom.may_draft(self, name: Str, card: Text) -> Bool {
+  @is_mover(name) and @latest is some(game) and game.moves_made() < 6 and game.market.has(card)
+}
+
+spec fn Loom.may_weave(self, name: Str, card: Text) -> Bool {
+  @is_mover(name)
+    and @latest is some(game)
+    and game.moves_made() >= 6
+    and game.mover().hand.has(card)
+}
+
+spec fn Loom.has_drafted(self, earlier: Loom, card: Text) -> Bool {
+  @latest is some(game)
+    and earlier.latest is some(earlier_game)
+    and game.weavers.get(earlier_game.seat_to_move()) is some(weaver)
+    and weaver.hand == earlier_game.mover().hand + [card]
+}
+
+spec fn Loom.has_woven(self, earlier: Loom, card: Text) -> Bool {
+  @latest is some(game)
+    and earlier.latest is some(earlier_game)
+    and game.fabric.rows.get(earlier_game.fabric.rows.size) == earlier_game.threading.row_for(card)
+}
+
+// Each weaver who was in line, apart from `actor`, has the hand that they had.
+spec fn Loom.spares_others_in_line(self, earlier: Loom, actor: Str) -> Bool {
+  @latest is some(game)
+    and earlier.latest is some(earlier_game)
+    and every seat, weaver in earlier_game.weavers {
+      if weaver.name != actor and earlier.line.has(weaver.name) { game.weavers.get(seat) == weaver }
+    }
+}
+
+spec fn Loom.has_new_panel_for(self, names: [Text]) -> Bool {
+  @latest is some(game)
+    and game.moves_made() == 0
+    and game.weavers.size == names.size
+    and every seat, weaver in game.weavers { weaver.name == names[seat] }
+}
