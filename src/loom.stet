@@ -22,6 +22,12 @@ pub type Loom {
   seconds_left: Int = turn_seconds,  // The time that the mover has.
 }
   claim 1 <= @seconds_left <= 120
+  // Nobody has two places in line or two seats.
+  claim has_no_repeats(@line)
+  claim if @latest is some(game) { has_no_repeats(game.weavers.map(weaver => weaver.name)) }
+  claim every name in @line { @totals.has(name) }
+  // **A panel's points are added once,** as it's finished, and nothing else changes a total.
+  claim every pub method { @has_totals_after(old self) }
   // A panel stays on the loom until it's finished, and **its rows never change.**
   claim every pub method {
     if old @moves_left() > 0 { @continues(old self) }
@@ -43,7 +49,7 @@ pub type Loom {
   }
 
 pub fn Loom.new() -> Loom {
-  claim result.moves_left() == 0
+  claim result.moves_left() == 0 and result.totals.is_empty()
 
   Loom {}
 }
@@ -59,6 +65,7 @@ pub fn Loom.is_weaving(self, name: Str) -> Bool {
 // `seed` decides the deal, if this command starts a panel.
 pub fn Loom.run(edit self, name: Str, command: Command, seed: u64) -> List<Notice> fails Refusal {
   claim if fails { identical(self, old self) }
+  claim every other, _ in old @totals { @totals.has(other) }
   claim if @moves_left() == old @moves_left() { @seconds_left == old @seconds_left }
 
   // **Only the mover can change a panel,** and nobody's cards are played while they're in line.
@@ -99,6 +106,8 @@ pub fn Loom.tick(edit self) -> List<Notice> {
   // **Each second brings the end of the panel closer,** and it's never over 24 minutes away.
   claim if old @moves_left() > 0 { 0 <= @longest_wait() < old @longest_wait() <= 24 * 60 }
 
+  claim every other, _ in old @totals { @totals.has(other) }
+
   // A mover gets all of their time, and no more.
   claim if old @latest is some(game) { @spares_others_in_line(old self, game.mover().name) }
   claim if old @moves_left() > 0 {
@@ -138,6 +147,10 @@ fn Loom.leave(edit self, name: Str) -> List<Notice> {
 }
 
 pub fn Loom.disconnect(edit self, name: Str) -> List<Notice> {
+  claim every other: Text {
+    @totals.has(other) == (other != name and (old @totals).has(other))
+  }
+
   claim if not old @is_mover(name) {
     @latest == old @latest and @seconds_left == old @seconds_left
   }
@@ -145,8 +158,9 @@ pub fn Loom.disconnect(edit self, name: Str) -> List<Notice> {
   claim if @moves_left() == old @moves_left() { @seconds_left == old @seconds_left }
   claim if old @moves_left() > 0 { @spares_others_in_line(old self, name) }
 
+  notices = if @line.has(name) { @step_out(name, "{name} has gone.") } else { [] }
   _ = @totals.swap_remove(name)
-  if @line.has(name) { @step_out(name, "{name} has gone.") } else { [] }
+  notices
 }
 
 fn Loom.step_out(edit self, name: Str, news: Str) -> List<Notice> {
@@ -235,9 +249,7 @@ fn Loom.next_turn(edit self) -> List<Notice> {
   notices = play_for_absent(edit game, @line)
   if game.phase() is not :finished { return notices + announce_turn(game) }
 
-  for seat, weaver in game.weavers {
-    if edit @totals.get(weaver.name) is some(total) { total += score.for_seat(game, seat).points }
-  }
+  add_points(edit @totals, game)
 
   // Only the first weaver goes to the back, so everyone gets a panel in each seat.
   if @line.find(game.weavers[0].name) is some(at) {
@@ -246,6 +258,26 @@ fn Loom.next_turn(edit self) -> List<Notice> {
   }
 
   notices + [:everyone("{views.verdict(game)}\n{@standings()}\nType start for another panel.")]
+}
+
+fn add_points(edit totals: Map<Text, Int>, game: Panel) {
+  claim every name: Text { totals.has(name) == (old totals).has(name) }
+  claim if has_no_repeats(game.weavers.map(weaver => weaver.name)) {
+    every name, total in totals { total == (old totals)[name] + points_for(game, name) }
+  }
+
+  for seat, weaver in game.weavers {
+    invariant every name: Text { totals.has(name) == (old totals).has(name) }
+    invariant if has_no_repeats(game.weavers.map(each => each.name)) {
+      every name, total in totals {
+        total
+          == (old totals)[name]
+            + if game.seat_of(name) is some(at) and at < seat { points_for(game, name) } else { 0 }
+      }
+    }
+
+    if edit totals.get(weaver.name) is some(total) { total += score.for_seat(game, seat).points }
+  }
 }
 
 // After the first turn, the mover is reminded of their motif, which has scrolled away.

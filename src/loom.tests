@@ -30,6 +30,21 @@ test "the line moves up by one after each panel, and points add up" (seed: u64) 
   expect loom.totals.get("bob") == bobs_points
 }
 
+test "my points are kept while I'm out of the line, and go with my connection" {
+  var loom = lined_up(names[..1])
+  _ = loom.start("ann", panel.Deal { threading: :straight, market: twill, motifs: [:stairs] })
+  _ = loom.undergo(each(:good_move, :typed(0, :leave), :silence(120)), 0)
+  while loom.is_busy() { _ = loom.play_first_card() }
+  points = score.for_seat(loom.latest else panic("no panel"), 0).points
+  expect points != 0
+
+  for command in [Command.leave, :join] { _ = loom.answer("ann", command, 0) }
+  expect loom.standings() == "In line, with points so far: ann {points}"
+  _ = loom.disconnect("ann")
+  _ = loom.join("ann")
+  expect loom.standings() == "In line, with points so far: ann 0"
+}
+
 test "the loom moves for a weaver who has left, until they join again" {
   var loom = lined_up(names[..2])
   _ = loom.start("ann", panel.Deal { ..panel.deal(0), market: twill })

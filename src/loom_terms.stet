@@ -70,3 +70,33 @@ spec fn Loom.has_new_panel_for(self, names: [Text]) -> Bool {
     and game.weavers.size == names.size
     and every seat, weaver in game.weavers { weaver.name == names[seat] }
 }
+
+// ## The line and the totals
+
+spec fn has_no_repeats(names: [Text]) -> Bool {
+  every later in 0..names.size {
+    every earlier in 0..later { names[earlier] != names[later] }
+  }
+}
+
+spec fn points_for(game: Panel, name: Str) -> Int {
+  if game.phase() is :finished and game.seat_of(name) is some(seat) {
+    score.for_seat(game, seat).points
+  } else {
+    0
+  }
+}
+
+// Each total is what it was, or 0 if it's new, plus the points from a panel that was then under
+// way.
+spec fn Loom.has_totals_after(self, earlier: Loom) -> Bool {
+  every name, total in @totals {
+    earned = if earlier.moves_left() > 0 and @latest is some(game) {
+      points_for(game, name)
+    } else {
+      0
+    }
+
+    total == (earlier.totals.get(name) else 0) + earned
+  }
+}

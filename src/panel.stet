@@ -103,6 +103,9 @@ pub fn Panel.phase(self) -> Phase {
 }
 
 pub fn Panel.seat_of(self, name: Str) -> Size? {
+  claim (result is none) == every weaver in @weavers { weaver.name != name }
+  claim if result is some(seat) { seat < @weavers.size and @weavers[seat].name == name }
+
   @weavers.find_where(weaver => weaver.name == name)
 }
 
