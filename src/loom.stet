@@ -69,7 +69,7 @@ pub fn Loom.run(edit self, name: Str, command: Command, seed: u64) -> List<Notic
   claim if @moves_left() == old @moves_left() { @seconds_left == old @seconds_left }
 
   // **Only the mover can change a panel,** and nobody's cards are played while they're in line.
-  claim if old @moves_left() > 0 and not old @is_mover(name) { @latest == old @latest }
+  claim if command is not :start and not old @is_mover(name) { @latest == old @latest }
   claim if old @moves_left() > 0 { @spares_others_in_line(old self, name) }
   claim if command is :look | :who | :help | :preview(_) { identical(self, old self) }
 
@@ -83,6 +83,20 @@ pub fn Loom.run(edit self, name: Str, command: Command, seed: u64) -> List<Notic
     succeeds == old @may_weave(name, card) and if succeeds { @has_woven(old self, card) }
   }
 
+  // Only a player's own `join` or `leave` puts them in the line or out of it.
+  claim if command is :join {
+    succeeds == not old @line.has(name) and if succeeds { @line == old @line + [name] }
+  }
+
+  claim if command is :leave {
+    succeeds == old @line.has(name) and @has_dropped(old self, name)
+  }
+
+  claim if command is not :join | :leave {
+    every other: Text { @line.has(other) == (old @line).has(other) }
+  }
+
+  // Anyone in line may start a panel on a free loom, and it seats the first three.
   claim if command is :start {
     succeeds == (old @moves_left() == 0 and old @line.has(name))
       and if succeeds { @has_new_panel_for((old @line).first_items(3)) }
@@ -106,15 +120,18 @@ pub fn Loom.tick(edit self) -> List<Notice> {
   // **Each second brings the end of the panel closer,** and it's never over 24 minutes away.
   claim if old @moves_left() > 0 { 0 <= @longest_wait() < old @longest_wait() <= 24 * 60 }
 
+  // It costs nobody their total, and only the mover their cards.
   claim every other, _ in old @totals { @totals.has(other) }
+  claim if old @latest is some(game) { @spares_others_in_line(old self, game.mover().name) }
 
   // A mover gets all of their time, and no more.
-  claim if old @latest is some(game) { @spares_others_in_line(old self, game.mover().name) }
   claim if old @moves_left() > 0 {
     if old @seconds_left > 1 {
       identical(self, Loom { ..old self, seconds_left: old @seconds_left - 1 })
     } else {
       @moves_left() < old @moves_left()
+        and old @latest is some(game)
+        and @has_dropped(old self, game.mover().name)
     }
   } else {
     identical(self, old self)
@@ -151,6 +168,7 @@ pub fn Loom.disconnect(edit self, name: Str) -> List<Notice> {
     @totals.has(other) == (other != name and (old @totals).has(other))
   }
 
+  claim @has_dropped(old self, name)
   claim if not old @is_mover(name) {
     @latest == old @latest and @seconds_left == old @seconds_left
   }
@@ -164,6 +182,12 @@ pub fn Loom.disconnect(edit self, name: Str) -> List<Notice> {
 }
 
 fn Loom.step_out(edit self, name: Str, news: Str) -> List<Notice> {
+  claim if old @is_mover(name) {
+    @moves_left() < old @moves_left()
+  } else {
+    @latest == old @latest and @seconds_left == old @seconds_left
+  }
+
   @line.retain(other => other != name)
   var notices: List<Notice> = [:everyone(news)]
   if @is_busy() and @latest is some(game) and game.mover().name == name {
@@ -244,6 +268,8 @@ fn play_for_absent(edit game: Panel, line: [Text]) -> List<Notice> {
 }
 
 fn Loom.next_turn(edit self) -> List<Notice> {
+  claim every name: Text { @line.has(name) == (old @line).has(name) }
+
   @seconds_left = turn_seconds
   edit game = @latest else panic("only a panel has turns")
   notices = play_for_absent(edit game, @line)
@@ -252,12 +278,17 @@ fn Loom.next_turn(edit self) -> List<Notice> {
   add_points(edit @totals, game)
 
   // Only the first weaver goes to the back, so everyone gets a panel in each seat.
-  if @line.find(game.weavers[0].name) is some(at) {
-    first = @line.remove(at)
-    @line.push(first)
-  }
-
+  send_to_back(edit @line, game.weavers[0].name)
   notices + [:everyone("{views.verdict(game)}\n{@standings()}\nType start for another panel.")]
+}
+
+fn send_to_back(edit line: List<Text>, name: Str) {
+  claim every other: Text { line.has(other) == (old line).has(other) }
+  claim if has_no_repeats(old line) { has_no_repeats(line) }
+
+  at = line.find(name) else return
+  moved = line.remove(at)
+  line.push(moved)
 }
 
 fn add_points(edit totals: Map<Text, Int>, game: Panel) {

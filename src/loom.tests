@@ -190,3 +190,86 @@ test "whatever happens, a refusal changes nothing and the loom comes free in tim
   for _ in 0..3 * 120 { _ = loom.tick() }
   expect not loom.is_busy()
 }
+
+// The line and the clock as NOTES.md describes them, with no cards.
+type Model {
+  line: List<Text> = [],
+  seats: List<Text> = [],
+  turns: List<Text> = [],
+  waited: Int = 0,
+}
+
+fn Model.mover(self) -> Text { @turns.first() else "nobody" }
+
+fn Model.start(edit self, name: Str) {
+  if not @turns.is_empty() or not @line.has(name) { return }
+  @seats = @line.first_items(3)
+  order = ["000000000000", "011001010101", "012210012012"][@seats.size - 1]
+  @turns = order.bytes.map(digit => @seats[digit - '0'])
+  @waited = 0
+}
+
+fn Model.end_turn(edit self) {
+  @waited = 0
+  _ = @turns.remove(0)
+  while not @turns.is_empty() and not @line.has(@turns[0]) { _ = @turns.remove(0) }
+  if @turns.is_empty() and @line.has(@seats[0]) {
+    @line = @line.filter(name => name != @seats[0]) + [@seats[0]]
+  }
+}
+
+fn Model.drop(edit self, name: Str) {
+  @line.retain(other => other != name)
+  if @mover() == name { @end_turn() }
+}
+
+type Step =
+  | join(Player)
+  | leave(Player)
+  | hang_up(Player)
+  | start(Player)
+  | good_move
+  | silence(Seconds)
+
+test "the line and the turns agree with a plain model" (steps: List<Step>, seed: u64) {
+  lined = players[..each(1, 2, 4)]
+  var loom = lined_up(lined), model = Model { line: lined }
+  for step in [Step.start(0)] + steps {
+    event: Event = match step {
+      :join(player) => {
+        _ = model.line.push_unique(players[player])
+        :typed(player, :join)
+      }
+      :leave(player) => {
+        model.drop(players[player])
+        :typed(player, :leave)
+      }
+      :hang_up(player) => {
+        model.drop(players[player])
+        :hang_up(player)
+      }
+      :start(player) => {
+        model.start(players[player])
+        :typed(player, :start)
+      }
+      :good_move => {
+        if not model.turns.is_empty() { model.end_turn() }
+        :good_move
+      }
+      :silence(seconds) => {
+        for _ in 0..seconds {
+          model.waited += 1
+          if model.waited == 120 and not model.turns.is_empty() { model.drop(model.mover()) }
+        }
+
+        :silence(seconds)
+      }
+    }
+
+    _ = loom.undergo(event, seed)
+    expect loom.line == model.line and loom.is_busy() == not model.turns.is_empty()
+    if loom.is_busy() {
+      expect loom.view_for("di").contains("It's {model.mover()}'s turn")
+    }
+  }
+}

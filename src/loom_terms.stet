@@ -79,6 +79,13 @@ spec fn has_no_repeats(names: [Text]) -> Bool {
   }
 }
 
+// The line has lost `name`, if it was there, and nobody else has joined or left.
+spec fn Loom.has_dropped(self, earlier: Loom, name: Str) -> Bool {
+  every other: Text {
+    @line.has(other) == (other != name and earlier.line.has(other))
+  }
+}
+
 spec fn points_for(game: Panel, name: Str) -> Int {
   if game.phase() is :finished and game.seat_of(name) is some(seat) {
     score.for_seat(game, seat).points
