@@ -1,7 +1,8 @@
 // The one loom: who is in line for it, and the panel that's on it. Nothing here waits or sends, so
 // each method returns the notices that it causes.
-part loom_terms
+part loom_terms, secrecy
 
+import ./motifs { Motif }
 import ./panel { IllegalMove, Panel }
 import ./protocol { Command }
 import ./score
@@ -182,6 +183,7 @@ pub fn Loom.disconnect(edit self, name: Str) -> List<Notice> {
 }
 
 fn Loom.step_out(edit self, name: Str, news: Str) -> List<Notice> {
+  claim if old @moves_left() > 0 { @spares_others_in_line(old self, name) }
   claim if old @is_mover(name) {
     @moves_left() < old @moves_left()
   } else {
@@ -212,7 +214,7 @@ fn Loom.start(edit self, name: Str, dealt: panel.Deal) -> List<Notice> {
   names = @line.first_items(panel.max_weavers)
   game = Panel(names, dealt)
   var notices: List<Notice> = [:everyone("A new panel for {names.join(", ")}.")]
-  for weaver in names { notices.push(tell_motif(game, weaver)) }
+  notices.append(names.map(weaver => tell_motif(game, weaver)))
 
   @latest = game
   notices + @next_turn()
@@ -239,11 +241,9 @@ fn explain(game: Panel, illegal: IllegalMove) -> Text {
 
 // Moves for weavers who have left the line, until it's a player's turn or the panel is finished.
 fn play_for_absent(edit game: Panel, line: [Text]) -> List<Notice> {
+  claim absent_play(old game, line) is some((last, said)) and last == game and said == result
   claim game.continues(old game)
-  claim every seat, weaver in (old game).weavers {
-    if line.has(weaver.name) { game.weavers[seat] == weaver }
-  }
-
+  claim spares_line(old game, game, line)
   claim game.moves_made() == 12 or line.has(game.mover().name)
   claim if old game.moves_made() == 12 or line.has(old game.mover().name) {
     game == old game
@@ -253,11 +253,14 @@ fn play_for_absent(edit game: Panel, line: [Text]) -> List<Notice> {
 
   var notices = List<Notice>()
   while game.phase() is not :finished and not line.has(game.mover().name) {
-    invariant game.continues(old game)
-    invariant every seat, weaver in (old game).weavers {
-      if line.has(weaver.name) { game.weavers[seat] == weaver }
+    invariant if absent_play(game, line) is some((last, rest)) {
+      absent_play(old game, line) is some((whole_last, said))
+        and whole_last == last
+        and said == notices + rest
     }
 
+    invariant game.continues(old game)
+    invariant spares_line(old game, game, line)
     invariant if old game.moves_made() == 12 or line.has(old game.mover().name) { game == old game }
     invariant game == old game or game.moves_made() > old game.moves_made()
 
@@ -269,6 +272,18 @@ fn play_for_absent(edit game: Panel, line: [Text]) -> List<Notice> {
 
 fn Loom.next_turn(edit self) -> List<Notice> {
   claim every name: Text { @line.has(name) == (old @line).has(name) }
+  claim @continues(old self) and @seconds_left == 120 and @waits_only_for_line()
+  claim old @latest is some(before)
+    and @latest is some(after)
+    and spares_line(before, after, old @line)
+  claim if @moves_left() > 0 { @line == old @line and identical(@totals, old @totals) }
+  claim if @moves_left() == 0 {
+    @latest is some(game) and has_points_added(old @totals, @totals, game)
+  }
+
+  claim old @latest is some(before)
+    and @latest is some(after)
+    and is_next_turn(before, old @line, after, result)
 
   @seconds_left = turn_seconds
   edit game = @latest else panic("only a panel has turns")
@@ -292,9 +307,8 @@ fn send_to_back(edit line: List<Text>, name: Str) {
 }
 
 fn add_points(edit totals: Map<Text, Int>, game: Panel) {
-  claim every name: Text { totals.has(name) == (old totals).has(name) }
   claim if has_no_repeats(game.weavers.map(weaver => weaver.name)) {
-    every name, total in totals { total == (old totals)[name] + points_for(game, name) }
+    has_points_added(old totals, totals, game)
   }
 
   for seat, weaver in game.weavers {

@@ -1,4 +1,3 @@
-import ./motifs { Motif }
 import ./samples { names, twill }
 
 fn lined_up(line: [Text]) -> Loom {

@@ -55,6 +55,13 @@ spec fn Loom.has_woven(self, earlier: Loom, card: Text) -> Bool {
     and game.fabric.rows.get(earlier_game.fabric.rows.size) == earlier_game.threading.row_for(card)
 }
 
+// Each weaver who is in `line` has the hand that they had.
+spec fn spares_line(before: Panel, after: Panel, line: [Text]) -> Bool {
+  every seat, weaver in before.weavers {
+    if line.has(weaver.name) { after.weavers.get(seat) == weaver }
+  }
+}
+
 // Each weaver who was in line, apart from `actor`, has the hand that they had.
 spec fn Loom.spares_others_in_line(self, earlier: Loom, actor: Str) -> Bool {
   @latest is some(game)
@@ -87,6 +94,7 @@ spec fn Loom.has_dropped(self, earlier: Loom, name: Str) -> Bool {
 }
 
 spec fn points_for(game: Panel, name: Str) -> Int {
+  opaque
   if game.phase() is :finished and game.seat_of(name) is some(seat) {
     score.for_seat(game, seat).points
   } else {
@@ -94,11 +102,17 @@ spec fn points_for(game: Panel, name: Str) -> Int {
   }
 }
 
-// Each total is what it was, or 0 if it's new, plus the points from a panel that was then under
-// way.
+spec fn has_points_added(before: Map<Text, Int>, after: Map<Text, Int>, game: Panel) -> Bool {
+  every name: Text {
+    after.has(name) == before.has(name)
+      and if before.has(name) { after[name] == before[name] + points_for(game, name) }
+  }
+}
+
+// Each total is what it was, or 0 if it's new, plus the points from a panel that has just ended.
 spec fn Loom.has_totals_after(self, earlier: Loom) -> Bool {
   every name, total in @totals {
-    earned = if earlier.moves_left() > 0 and @latest is some(game) {
+    earned = if earlier.moves_left() > 0 and @moves_left() == 0 and @latest is some(game) {
       points_for(game, name)
     } else {
       0

@@ -71,20 +71,34 @@ pub spec fn Panel.continues(self, earlier: Panel) -> Bool {
     and earlier.fabric.rows.is_prefix_of(@fabric.rows)
 }
 
-spec fn Panel.has_same_hands_except(self, other: Panel, mover_seat: Int) -> Bool {
-  @weavers.size == other.weavers.size and every seat, weaver in @weavers {
-    seat == mover_seat or weaver.hand == other.weavers[seat].hand
+// The two panels are the same, except perhaps for their motifs.
+pub spec fn Panel.looks_like(self, other: Panel) -> Bool {
+  @threading == other.threading
+    and @market == other.market
+    and @weavers == other.weavers
+    and @cards_drafted == other.cards_drafted
+    and @fabric == other.fabric
+}
+
+pub spec fn Panel.differs_only_in_motif(self, other: Panel, owner: Str) -> Bool {
+  @looks_like(other) and every seat, weaver in @weavers {
+    weaver.name == owner or @motifs[seat] == other.motifs[seat]
   }
+}
+
+// The weavers are as they were, except that the one who was to move now has this hand.
+spec fn Panel.has_given_mover(self, hand: [Card], earlier: Panel) -> Bool {
+  @weavers == earlier.weavers.with_item_at(earlier.seat_to_move(), Weaver {
+    name: earlier.mover().name,
+    hand,
+  })
 }
 
 pub fn Panel.new(names: [Text], dealt: Deal) -> Panel {
   require 1 <= names.size <= max_weavers, names.size <= dealt.motifs.size
   claim result.threading == dealt.threading and result.market == dealt.market
   claim result.cards_drafted == 0 and result.fabric.rows.is_empty()
-  claim result.weavers.size == names.size and result.motifs == dealt.motifs
-  claim every seat, weaver in result.weavers {
-    weaver.name == names[seat] and weaver.hand.is_empty()
-  }
+  claim result.weavers == names.map(name => Weaver { name }) and result.motifs == dealt.motifs
 
   Panel {
     threading: dealt.threading,
@@ -137,7 +151,9 @@ pub fn Panel.draft(edit self, name: Str, card: Card) fails IllegalMove {
 
   claim if succeeds { is_permutation(@market + [card], old @market) }
   claim if succeeds { @cards_drafted == old @cards_drafted + 1 }
-  claim @has_same_hands_except(old self, old @seat_to_move()) and @fabric == old @fabric
+  claim if succeeds { @has_given_mover(old @mover().hand + [card], old self) }
+  claim if succeeds and old @market.find(card) is some(at) { @market == (old @market).without(at) }
+  claim @fabric == old @fabric
 
   if @phase() is not :drafting { fail IllegalMove.wrong_phase }
   if @mover().name != name { fail IllegalMove.out_of_turn }
@@ -159,7 +175,10 @@ pub fn Panel.weave(edit self, name: Str, card: Card) fails IllegalMove {
     is_permutation(@weavers[old @seat_to_move()].hand + [card], old @mover().hand)
   }
 
-  claim @has_same_hands_except(old self, old @seat_to_move())
+  claim if succeeds and old @mover().hand.find(card) is some(at) {
+    @has_given_mover((old @mover().hand).without(at), old self)
+  }
+
   claim @market == old @market and @cards_drafted == old @cards_drafted
 
   if @phase() is not :weaving { fail IllegalMove.wrong_phase }

@@ -1,0 +1,259 @@
+// Proves that nobody else learns a motif before the panel is finished. Nothing calls this code.
+//
+// Twins are two looms that differ only in `owner`'s motif. A start makes twins, and whatever then
+// happens to both, they stay twins and say the same to everyone else. So no series of commands,
+// seconds and disconnections tells them apart, until the one that finishes the panel.
+part of loom
+
+data Twins { a: Loom, b: Loom, owner: Text }
+
+spec fn Twins.are_mid_panel(self) -> Bool {
+  @a.moves_left() > 0
+    and @a.line == @b.line
+    and identical(@a.totals, @b.totals)
+    and @a.seconds_left == @b.seconds_left
+    and @a.latest is some(a)
+    and @b.latest is some(b)
+    and are_twin_panels(a, b, @owner)
+}
+
+spec fn are_twin_panels(a: Panel, b: Panel, owner: Str) -> Bool {
+  a.differs_only_in_motif(b, owner)
+}
+
+// The notices are the same, apart from the text of those that only `owner` is sent.
+spec fn sound_alike(a: [Notice], b: [Notice], owner: Str) -> Bool {
+  a.size == b.size and every at in 0..a.size {
+    a[at] == b[at]
+      or (a[at] is :only(a_name, _)
+        and b[at] is :only(b_name, _)
+        and a_name == owner
+        and b_name == owner)
+  }
+}
+
+spec fn Twins.kept_secret(self, a_said: [Notice], b_said: [Notice]) -> Bool {
+  (@a.moves_left() == 0 and @b.moves_left() == 0)
+    or (@are_mid_panel() and sound_alike(a_said, b_said, @owner))
+}
+
+pub fn start_keeps_secret(
+  loom: Loom,
+  name: Str,
+  dealt: panel.Deal,
+  seat: Size,
+  other_motif: Motif,
+) -> ProofOnly<Bool> fails nothing {
+  proved require seat < loom.line.size and seat < dealt.motifs.size
+  claim result
+
+  var twins = Twins { a: loom, b: loom, owner: loom.line[seat] }, other_deal = copy dealt
+  other_deal.motifs[seat] = other_motif
+  a_said = twins.a.start(name, dealt) catch a_refusal {
+    _ = twins.b.start(name, other_deal) catch b_refusal {
+      return proof_only(a_refusal == b_refusal)
+    }
+
+    return proof_only(false)
+  }
+
+  b_said = twins.b.start(name, other_deal) catch _ { return proof_only(false) }
+  prove twins.a.latest == Panel(loom.line.first_items(3), dealt)
+  prove twins.b.latest == Panel(loom.line.first_items(3), other_deal)
+  prove twins.are_mid_panel()
+  proof_only(twins.are_mid_panel() and sound_alike(a_said, b_said, twins.owner))
+}
+
+pub fn tick_keeps_secret(edit twins: Twins) -> ProofOnly<Bool> {
+  proved require twins.are_mid_panel()
+  claim result
+
+  a_said = twins.a.tick()
+  b_said = twins.b.tick()
+  proof_only(twins.kept_secret(a_said, b_said))
+}
+
+pub fn disconnect_keeps_secret(edit twins: Twins, name: Str) -> ProofOnly<Bool> {
+  proved require twins.are_mid_panel()
+  claim result
+
+  spec is_mover = twins.a.is_mover(name)
+  a_said = twins.a.disconnect(name)
+  b_said = twins.b.disconnect(name)
+  prove if not is_mover { twins.kept_secret(a_said, b_said) }
+  prove twins.a.moves_left() == twins.b.moves_left()
+  prove if twins.a.moves_left() > 0 { twins.are_mid_panel() }
+  prove if twins.a.moves_left() > 0 { a_said.size == b_said.size }
+  proof_only(twins.kept_secret(a_said, b_said))
+}
+
+// ## Commands
+
+data Typed { name: Text, command: Command, seed: u64 }
+
+// A refusal could give a motif away too, so it's compared with the rest.
+fn reply_to(edit loom: Loom, typed: Typed) -> List<Notice> {
+  loom.run(typed.name, typed.command, typed.seed) catch refusal {
+    [:only(typed.name, refusal.reason)]
+  }
+}
+
+fn Twins.hear(edit self, typed: Typed) -> ProofOnly<Bool> {
+  a_said = reply_to(edit @a, typed)
+  b_said = reply_to(edit @b, typed)
+  proof_only(@kept_secret(a_said, b_said))
+}
+
+// One proof for every command takes too long, so they're in four groups.
+pub fn move_keeps_secret(edit twins: Twins, typed: Typed) -> ProofOnly<Bool> {
+  proved require twins.are_mid_panel() and typed.command is :draft(_) | :weave(_)
+  claim result
+
+  spec before = twins
+  proof moves_agree(twins, typed)
+  a_said = reply_to(edit twins.a, typed)
+  b_said = reply_to(edit twins.b, typed)
+  spec is_legal = match typed.command {
+    :draft(card) => before.a.may_draft(typed.name, card)
+    :weave(card) => before.a.may_weave(typed.name, card)
+    else => false
+  }
+
+  prove if not is_legal { identical(twins, before) }
+  prove if not is_legal { a_said == b_said }
+  prove if is_legal {
+    a_said.size > 0 and b_said.size > 0 and a_said[0] == b_said[0]
+  }
+
+  prove if is_legal {
+    moved(before.a, typed) is some(mid)
+      and twins.a.latest is some(after)
+      and is_next_turn(mid, before.a.line, after, a_said[1..])
+  }
+
+  prove if is_legal {
+    moved(before.b, typed) is some(mid)
+      and twins.b.latest is some(after)
+      and is_next_turn(mid, before.b.line, after, b_said[1..])
+  }
+
+  prove twins.a.moves_left() == twins.b.moves_left()
+  prove if twins.a.moves_left() > 0 { twins.are_mid_panel() }
+  proof_only(twins.kept_secret(a_said, b_said))
+}
+
+pub fn leave_keeps_secret(edit twins: Twins, typed: Typed) -> ProofOnly<Bool> {
+  proved require twins.are_mid_panel() and typed.command is :leave
+  claim result
+
+  twins.hear(typed)
+}
+
+pub fn look_keeps_secret(edit twins: Twins, typed: Typed) -> ProofOnly<Bool> {
+  proved require twins.are_mid_panel() and typed.command is :look
+  claim result
+
+  twins.hear(typed)
+}
+
+pub fn any_other_keeps_secret(edit twins: Twins, typed: Typed) -> ProofOnly<Bool> {
+  proved require twins.are_mid_panel()
+    and typed.command is not :draft(_) | :weave(_) | :leave | :look
+  claim result
+
+  twins.hear(typed)
+}
+
+// ## Steps toward those proofs
+
+// The panel just after a player's own move, or none if it's refused.
+fn moved(loom: Loom, typed: Typed) -> Panel? {
+  var game = copy try loom.latest
+  match typed.command {
+    :draft(card) => game.draft(typed.name, card) catch _ { return none }
+    :weave(card) => game.weave(typed.name, card) catch _ { return none }
+    else => return none
+  }
+
+  game
+}
+
+proof fn moves_agree(twins: Twins, typed: Typed) {
+  require twins.are_mid_panel()
+  claim if moved(twins.a, typed) is some(a) and moved(twins.b, typed) is some(b) {
+    are_twin_panels(a, b, twins.owner)
+  }
+}
+
+// `play_for_absent` as a recursion, since two runs of a loop can't be compared. It's none if that
+// would panic.
+spec fn absent_play(game: Panel, line: [Text]) -> (Panel, [Notice])? {
+  decreases 12 - game.moves_made()
+
+  if game.moves_made() == 12 or line.has(game.mover().name) { return (game, []) }
+  (next, news) = try stood_in(game)
+  (last, notices) = try absent_play(next, line)
+  (last, [:everyone(news)] + notices)
+}
+
+fn stood_in(game: Panel) -> (Panel, Text)? {
+  var next = copy game
+  news = stand_in(edit next) catch _ { return none }
+  (next, news)
+}
+
+proof fn absent_play_ignores_motifs(a: Panel, b: Panel, line: [Text]) {
+  require a.looks_like(b)
+  decreases 12 - a.moves_made()
+
+  about absent_play(a, line), absent_play(b, line)
+  claim if absent_play(a, line) is some((a_last, a_said))
+      and absent_play(b, line) is some((b_last, b_said)) {
+    a_last.looks_like(b_last) and a_said == b_said
+  }
+
+  if a.moves_made() < 12 and stood_in(a) is some((a_next, _)) and stood_in(b) is some((b_next, _)) {
+    absent_play_ignores_motifs(a_next, b_next, line)
+  }
+}
+
+// Being optional lets a proof name this call without showing that it returns.
+fn announcement(game: Panel) -> List<Notice>? { announce_turn(game) }
+
+proof fn announcement_keeps_secret(a: Panel, b: Panel, owner: Str) {
+  require are_twin_panels(a, b, owner), a.moves_made() < 12
+  claim if announce_turn(a) returns a_said and announce_turn(b) returns b_said {
+    sound_alike(a_said, b_said, owner)
+  }
+}
+
+spec fn is_next_turn(before: Panel, line: [Text], after: Panel, said: [Notice]) -> Bool {
+  opaque
+  after.continues(before)
+    and absent_play(before, line) is some((game, moves))
+    and after == game
+    and if game.moves_made() < 12 { announcement(game) is some(news) and said == moves + news }
+}
+
+proof fn next_turn_keeps_secret(
+  a: Panel,
+  a_next: Panel,
+  a_said: [Notice],
+  b: Panel,
+  b_next: Panel,
+  b_said: [Notice],
+  line: [Text],
+  owner: Str,
+) {
+  require is_next_turn(a, line, a_next, a_said),
+    is_next_turn(b, line, b_next, b_said),
+    are_twin_panels(a, b, owner)
+
+  about is_next_turn(a, line, a_next, a_said),
+    is_next_turn(b, line, b_next, b_said),
+    are_twin_panels(a_next, b_next, owner)
+  claim are_twin_panels(a_next, b_next, owner) and a_next.moves_made() == b_next.moves_made()
+  claim a_next.moves_made() == 12 or sound_alike(a_said, b_said, owner)
+
+  if a_next.moves_made() < 12 { announcement_keeps_secret(a_next, b_next, owner) }
+}
