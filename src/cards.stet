@@ -16,6 +16,8 @@ pub table Threading | shafts: Str {
 }
 
 pub fn Threading.row_for(self, card: Str) -> Row {
+  claim every warp in 0..width { result[warp] == card.bytes.has(@shafts[warp]) }
+
   var row: Row = [false; width]
   for warp in 0..width { row[warp] = card.bytes.has(@shafts[warp]) }
   row

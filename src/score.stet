@@ -24,6 +24,9 @@ pub fn for_seat(game: Panel, seat: Size) -> Score {
     result.points == -result.snag_count
   }
 
+  // A snag costs the weaver of its row.
+  claim result.snag_count == snags_in_rows_of(game, seat)
+
   motif = game.motif(seat, none) else panic("a finished panel has no secrets")
   places = motifs.find(game.fabric, motif)
   earned = if layers.find_split(game.fabric) is none { motif_points * places.size } else { 0 }
@@ -31,7 +34,17 @@ pub fn for_seat(game: Panel, seat: Size) -> Score {
   Score { motif, places, snag_count, points: earned - snag_count }
 }
 
+spec fn snags_in_rows_of(game: Panel, seat: Int) -> Int {
+  range_list(0, game.fabric.rows.size).sum(row => if row % game.weavers.size == seat {
+    snags.count_in_row(game.fabric, row)
+  } else {
+    0
+  })
+}
+
 fn count_snags(game: Panel, seat: Size) -> Size {
+  claim result == snags_in_rows_of(game, seat)
+
   var count: Size = 0
   for row in 0..game.fabric.rows.size {
     if game.seat_for_row(row) == seat { count += snags.in_row(game.fabric, row).size }
