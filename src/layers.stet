@@ -52,6 +52,8 @@ fn lift(fabric: Cloth, start: Size) -> List<Bool> {
   var is_lifted = List.filled(fabric.thread_count(), false)
   is_lifted[start] = true
   loop {
+    decreases is_lifted.count(is_up => not is_up)
+
     // Only threads that have to come up with `start` are lifted.
     invariant every group: [Bool] {
       if lifts_cleanly(fabric, group) and group[start] { is_within(is_lifted, group) }

@@ -118,6 +118,8 @@ pub fn Loom.run(edit self, name: Str, command: Command, seed: u64) -> List<Notic
 
 // Call this once a second. A mover who runs out of time is taken out of the line.
 pub fn Loom.tick(edit self) -> List<Notice> {
+  claim terminates
+
   // **Each second brings the end of the panel closer,** and it's never over 24 minutes away.
   claim if old @moves_left() > 0 { 0 <= @longest_wait() < old @longest_wait() <= 24 * 60 }
 
@@ -253,6 +255,7 @@ fn play_for_absent(edit game: Panel, line: [Text]) -> List<Notice> {
 
   var notices = List<Notice>()
   while game.phase() is not :finished and not line.has(game.mover().name) {
+    decreases 12 - game.moves_made()
     invariant if absent_play(game, line) is some((last, rest)) {
       absent_play(old game, line) is some((whole_last, said))
         and whole_last == last
@@ -337,6 +340,11 @@ fn tell_motif(game: Panel, weaver: Str) -> Notice {
 
 // This takes no account of the absent weaver's motif, which a clever choice would give away.
 fn stand_in(edit game: Panel) -> Text {
+  // **The loom can always move for an absent weaver.**
+  proved require game.moves_made() < 12
+  claim never panics
+  claim succeeds and game.moves_made() == old game.moves_made() + 1
+
   name = game.mover().name
   if game.phase() is :drafting {
     card = game.market[0]

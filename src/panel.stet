@@ -38,6 +38,11 @@ pub type Panel {
   claim 1 <= @weavers.size <= 3 and @weavers.size <= @motifs.size
   // Six cards are drafted, and only then are six rows woven.
   claim @cards_drafted <= 6 and @fabric.rows.size <= if @cards_drafted == 6 { 6 } else { 0 }
+  // No card is missing, so there's always one to play.
+  claim @market.size + @cards_drafted >= 6
+  claim every seat, weaver in @weavers {
+    weaver.hand.size == cards_held(@weavers.size, seat, @cards_drafted + @fabric.rows.size)
+  }
   // **Rows already woven never change.**
   claim every method {
     @fabric.rows.size >= old @fabric.rows.size
@@ -55,6 +60,17 @@ spec fn turn_order(weaver_count: Int) -> [Int] {
     2 => [0, 1, 1, 0, 0, 1, 0, 1, 0, 1, 0, 1]
     else => [0, 1, 2, 2, 1, 0, 0, 1, 2, 0, 1, 2]
   }
+}
+
+spec fn cards_held(weaver_count: Int, seat: Int, moves_made: Int) -> Int {
+  order = turn_order(weaver_count)
+  range_list(0, 12).sum(move => if move >= moves_made or order[move] != seat {
+    0
+  } else if move < 6 {
+    1
+  } else {
+    -1
+  })
 }
 
 spec fn Panel.has_same_setup(self, other: Panel) -> Bool {
@@ -96,6 +112,7 @@ spec fn Panel.has_given_mover(self, hand: [Card], earlier: Panel) -> Bool {
 
 pub fn Panel.new(names: [Text], dealt: Deal) -> Panel {
   require 1 <= names.size <= max_weavers, names.size <= dealt.motifs.size
+  require dealt.market.size >= row_count
   claim result.threading == dealt.threading and result.market == dealt.market
   claim result.cards_drafted == 0 and result.fabric.rows.is_empty()
   claim result.weavers == names.map(name => Weaver { name }) and result.motifs == dealt.motifs
@@ -137,6 +154,7 @@ pub fn Panel.seat_to_move(self) -> Size {
 
 pub fn Panel.mover(self) -> read Weaver {
   claim result == @weavers[@seat_to_move()]
+  claim if @phase() is :weaving { not result.hand.is_empty() }
 
   @weavers[@seat_to_move()]
 }

@@ -197,6 +197,7 @@ spec fn absent_play(game: Panel, line: [Text]) -> (Panel, [Notice])? {
 }
 
 fn stood_in(game: Panel) -> (Panel, Text)? {
+  if game.phase() is :finished { return none }
   var next = copy game
   news = stand_in(edit next) catch _ { return none }
   (next, news)
