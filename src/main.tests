@@ -165,3 +165,135 @@ test "a flood of commands is slowed down, and none is lost" {
     expect checkpoint().at - since.at >= 7_000
   })
 }
+
+test "a burst of thirty commands isn't slowed down" {
+  with_server(() => {
+    enter("ann")
+    since = checkpoint()
+    expect send("ann", "who\n".repeat(29) + "who") == "Nobody is in line.\n".repeat(30)
+    expect checkpoint().at - since.at < 200
+  })
+}
+
+test "anyone may look, and ask who is in line or for help" {
+  with_server(() => {
+    enter("cy")
+    expect send("cy", "look") == "The loom is bare. Type join, and then start.\n"
+    expect send("cy", "help").starts_with("Up to three weavers")
+    _ = start_panel()
+    _ = receive("cy")
+    expect send("cy", "who".pad_end(256)) == "In line, with points so far: ann 0, bob 0\n"
+    expect send("cy", "look").starts_with("\n  shaft ")
+    expect send("bob", "look").count("Your secret motif") == 2  // The first came with the start.
+  })
+}
+
+test "a client has a minute to give a name, and may then watch in silence" {
+  with_server(() => {
+    enter("ann")
+    expect receive("stranger").ends_with("What's your name?\n")
+    wait(55s)
+    expect receive("stranger") == ""
+    wait(5s)
+    expect receive("stranger") == "You were quiet for too long. Goodbye.\n"
+    wait(1h)
+    expect send("ann", "who") == "Nobody is in line.\n"
+  })
+}
+
+test "a line that's unfinished after five minutes closes the connection" {
+  has_news = each(false, true)
+  with_server(() => {
+    for name in ["ann", "bob"] { enter(name) }
+    _ = write_bytes("ann", "wh", 1s)
+    for _ in 0..5 {
+      wait(58s)
+      if has_news { _ = send("bob", "join\nleave") }
+    }
+
+    expect not write_bytes("ann", "", 1s).is_closed()
+    wait(10s)
+    expect write_bytes("ann", "", 1s).is_closed()
+  })
+}
+
+// Returns all that the player is told, as they start a panel and leave the loom to weave it.
+fn run_solo_panel(name: Str) -> Text {
+  wait(300ms)  // This keeps them under the limit on commands.
+  send(name, "join\nstart\nleave")
+}
+
+test "a client that stops reading holds nobody up, and is cut off" {
+  with_server(() => {
+    for name in ["ann", "bob"] { enter(name) }
+    for _ in 0..110 { expect run_solo_panel("bob").contains("The panel is cut") }
+
+    reply = write_bytes("ann", "", 1s)
+    expect reply.bytes().ends_with("You fell too far behind. Goodbye.\n") and reply.is_closed()
+    enter("ann")
+  })
+}
+
+fn motif_in(text: Str) -> Text {
+  (text.cut_text("Your secret motif is ").1 else panic("no motif was given")).cut(':').0
+}
+
+test "each panel is dealt afresh" {
+  with_server(() => {
+    enter("ann")
+    openings = List.filled_by(10, _ => run_solo_panel("ann"))
+    expect Set.of(openings.map(opening => cards_on_offer(opening))).size == 10
+    expect Set.of(openings.map(opening => motif_in(opening))).size > 1
+  })
+}
+
+test "each of three weavers is told only their own motif, which is the one that's scored" {
+  with_server(() => {
+    players: List<Text> = ["ann", "bob", "cy", "di"]
+    for name in players {
+      enter(name)
+      _ = send(name, "join")
+    }
+
+    opening = send("di", "start")
+    wait(4m + 5s)  // The first two run out of time.
+    seen = players.map(name => send(name, "look\ntry {cards_on_offer(opening)[8]}\nwho"))
+    verdict = send("cy", "leave")
+    for seat in 0..3 {
+      motif = motif_in(seen[seat])
+      expect not opening.contains(motif)
+      for reader, text in seen { expect text.contains(motif) == (reader == seat) }
+      expect verdict.lines()
+        .any(line => line.starts_with("  {players[seat]} scores") and line.contains(motif))
+    }
+  })
+}
+
+test "of the players who type start at once, one starts a panel" {
+  with_server(() => {
+    players: List<Text> = ["ann", "bob", "cy"]
+    for name in players {
+      enter(name)
+      _ = send(name, "join")
+    }
+
+    for name in players { _ = receive(name) }
+    replies = simulate(only: [], () => tasks.map(players, name => send(name, "start")))
+    expect replies.all(
+      reply => reply.count("A new panel") == 1 and reply.count("Your secret motif") == 1
+    )
+    expect replies.count(reply => reply.contains("A panel is already under way.")) == 2
+  })
+}
+
+test "when every weaver hangs up at once, the panel is finished once" {
+  with_server(() => {
+    enter("cy")
+    _ = start_panel()
+    simulate(only: [], () => tasks.each_index(2, at => close(["ann", "bob"][at])))
+    seen = receive("cy")
+    expect seen.count("The loom takes") == 6 and seen.count("The loom weaves") == 6
+    expect seen.count("The panel is cut") == 1
+    for name in ["ann", "bob"] { enter(name) }
+  })
+}
