@@ -89,6 +89,24 @@ test "a weaver who keeps joining again holds the loom for two minutes a turn" {
   expect seconds == 10 * 120
 }
 
+test "the loom plays the first card for an absent weaver" {
+  var loom = lined_up(names[..1])
+  _ = loom.start("ann", panel.Deal { ..panel.deal(0), market: twill })
+  expect loom.leave("ann")[1..13]
+    == twill.map(card => Notice.everyone("The loom takes {card} for ann."))
+      + twill.map(card => Notice.everyone("The loom weaves {card} for ann."))
+}
+
+test "a card in someone's hand can be tried, and a finished panel stays on show" {
+  var loom = lined_up(names[..2])
+  _ = loom.start("ann", panel.Deal { ..panel.deal(0), market: twill })
+  _ = loom.play_first_card()
+  expect loom.preview("bob", "12").contains("It would add")
+  for _ in 0..11 { _ = loom.play_first_card() }
+  expect loom.view_for("di").contains("The panel is cut")
+  expect loom.preview("bob", "12") fails Refusal { reason: "No panel is under way." }
+}
+
 test "the mover is reminded of their motif" {
   var loom = lined_up(names[..2])
   _ = loom.start("ann", panel.Deal { ..panel.deal(0), motifs: [:stairs, :rain] })

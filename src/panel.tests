@@ -27,6 +27,18 @@ test "a deal repeats no card and no motif" (seed: u64) {
   expect Set.of(deal(seed).motifs).size == 3
 }
 
+test "no threading or card on offer rules out a motif for any seat" {
+  var seen = Set<(Text, Size, Text)>()
+  for seed in 0..2_000 {
+    dealt = deal(u64(seed))
+    for clue in dealt.market + ["{dealt.threading.name}"] {
+      for seat, motif in dealt.motifs { seen.add((clue, seat, motif.name)) }
+    }
+  }
+
+  expect seen.size == (50 + 4) * 3 * 8
+}
+
 test "a draft is refused out of turn, or for a card that's gone" {
   var game = Panel(names[..2], deal(1))
   card = game.market[0]

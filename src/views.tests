@@ -12,6 +12,12 @@ test "the board lines the cards up under the cloth" {
     """
 }
 
+test "the board lists every card on offer" (seed: u64) {
+  dealt = panel.deal(seed)
+  lines = board(Panel(samples.names, dealt)).lines()
+  expect lines[4..lines.size - 1].map(line => "{line[..7].trim()}") == dealt.market
+}
+
 test "only a weaver has a motif to see" {
   expect secret_motif(drafted(twill), "bob")
     == "Your secret motif is rain:\n         # . .\n         . # ."
@@ -59,6 +65,24 @@ test "the threads that are named really lift away" (rows: [Row; 6]) {
   }
 }
 
+test "the verdict names each row's weaver, and those with the most points" (seed: u64) {
+  weavers = samples.names[..each(2, 3)]
+  var game = Panel(weavers, panel.deal(seed))
+  for _ in 0..6 { game.draft(copy game.mover().name, copy game.market[0]) }
+  for _ in 0..6 {
+    game.weave(copy game.mover().name, copy game.mover().hand[0])
+  }
+
+  lines = verdict(game).lines()
+  for row, line in lines[4..10] { expect line[34..].starts_with(weavers[row % weavers.size]) }
+
+  points = List.filled_by(weavers.size, seat => score.for_seat(game, seat).points)
+  for seat, name in weavers {
+    expect lines.any(line => line.starts_with("  {name} scores {points[seat]}:"))
+    expect lines[lines.size - 1].words().has(name) == (points.max() == points[seat])
+  }
+}
+
 test "equal scores share the panel" {
   earned = score.for_seat(finished(twill), 0)
   expect name_winners(finished(twill), [earned, earned]) == "ann and bob share the panel."
@@ -73,5 +97,6 @@ test "a preview shows a row's motifs, snags and risk" {
     It would add 1 snag.
     If the panel ended there, it would fall apart.
     """)
+  expect preview(game, "bob", "34").contains("That would complete your motif nowhere.")
   expect not preview(game, "cy", "34").contains("motif")
 }
