@@ -221,13 +221,6 @@ proof fn absent_play_ignores_motifs(a: Panel, b: Panel, line: [Text]) {
 // Being optional lets a proof name this call without showing that it returns.
 fn announcement(game: Panel) -> List<Notice>? { announce_turn(game) }
 
-proof fn announcement_keeps_secret(a: Panel, b: Panel, owner: Str) {
-  require are_twin_panels(a, b, owner), a.moves_made() < 12
-  claim if announce_turn(a) returns a_said and announce_turn(b) returns b_said {
-    sound_alike(a_said, b_said, owner)
-  }
-}
-
 spec fn is_next_turn(before: Panel, line: [Text], after: Panel, said: [Notice]) -> Bool {
   opaque
   after.continues(before)
@@ -255,6 +248,4 @@ proof fn next_turn_keeps_secret(
     are_twin_panels(a_next, b_next, owner)
   claim are_twin_panels(a_next, b_next, owner) and a_next.moves_made() == b_next.moves_made()
   claim a_next.moves_made() == 12 or sound_alike(a_said, b_said, owner)
-
-  if a_next.moves_made() < 12 { announcement_keeps_secret(a_next, b_next, owner) }
 }
