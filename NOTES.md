@@ -20,8 +20,9 @@
 - If a cloth can be split in several ways, one of them is named.
 - The highest score wins a panel, even a failed one, and equal scores share it.
 - Anyone in line may start a panel. Afterward, its first weaver goes to the back of the line.
-- A turn lasts two minutes, with a warning 20 seconds before the end. A player who runs out of time is taken out of the line.
+- A turn lasts two minutes, with a warning 20 seconds before the end. A player who runs out of time is taken out of the line. Only a move restarts the clock.
 - The loom plays the first card for a weaver who is out of the line. If they're still connected, `join` gives them their turns back.
+- A player keeps their points while they're out of the line, and is still scored for a panel that the loom finished for them.
 - A weaver who disconnects can't return to that panel, and their name stays taken until it's finished.
 - A name is 1 to 12 of a-z and 0-9. Names and commands ignore case.
 - A connection is closed for a bad name, a minute's silence before giving one, a line over 256 bytes or unfinished after five minutes, or falling 64 KB behind. A mistyped command doesn't close it.

@@ -34,10 +34,26 @@ If you're behind, you may prefer a cloth that falls apart.
 Nothing is saved, there are no accounts, and connections aren't encrypted.
 
 ## What's proved
-- A cloth fails exactly when its threads can be split into two groups, with one over the other at every shared crossing, and the groups that are found are such a split. Printing their names is only tested.
-- No move changes a row that's already woven.
-- A weaver gets 5 points for each occurrence of their motif, counted once, if the cloth holds, and none if it fails, less a point for each snag. Counting the snags is only tested.
-- A panel accepts a move exactly when it's that phase and that player's turn, and the card is on offer or in their hand. A refused move changes nothing. The order of turns and phases is only tested.
-- Until it's finished, a panel gives out a motif only for its own weaver's name. That nothing sent to other players gives it away is only tested.
+The proofs cover the loom, which is given each command with its sender's name, a tick each second and each disconnection. They're about calls that return, so they don't rule out every panic.
 
-The rest is only tested too: the line, the running totals, the turn clock, disconnections, players who act at once, and a full hall of 500 clients.
+**The cloth and the score**
+- A cloth fails exactly when its threads can be split into two groups, with one over the other at every shared crossing, and the groups that are found are such a split. Printing the verdict and the threads' names is only tested.
+- A card makes a row that lifts just the threads on its shafts. A woven row never changes, and a panel stays on the loom until it's finished.
+- A weaver gets 5 points for each occurrence of their motif, counted once, if the cloth holds, and none if it fails, less a point for each snag in their own rows. Listing the threads that snagged and naming the winner are only tested.
+- A panel's points are added to its connected weavers' totals once, as it's finished. A total starts at 0, nothing else changes it, and it's dropped only when its player disconnects.
+
+**Moves and the line**
+- Turns and phases come in the order that NOTES.md gives. A move is accepted exactly when it's that phase and that player's turn, and the card is on offer or in their hand. It plays that card, and leaves the other hands, the seats and the motifs alone.
+- A refused command changes nothing at the loom. The loom plays only for weavers who are out of the line.
+- A player enters the line, at the back, only by `join`, and drops out only by leaving, disconnecting or running out of time. A new panel seats the first three. That the line otherwise keeps its order, with the first weaver going to the back, is only tested.
+
+**The clock**
+- A turn lasts 120 ticks, and only a move restarts the count, so a panel ends within 24 minutes' worth of ticks whatever anyone types. That a tick comes each second, and the warning, are only tested.
+- The loom never waits for a weaver who is out of the line, and always has a card to play for them.
+
+**Secrets**
+- A panel gives out the motif that was dealt to a seat, and until it's finished, only for that weaver's name.
+- From the start of a panel until the step that finishes it, nothing that the loom addresses to anyone else depends on your motif. That covers every command and refusal, timeouts and disconnections, for every seat (src/secrecy.stet). It starts from the deal and says nothing of timing. That the deal is random, and that each notice reaches only the connections that it's addressed to, are only tested. A panel's motifs differ, so a weaver does know that nobody else has theirs.
+- The hall refuses a name exactly when its holder is still there, or it belongs to a weaver of an unfinished panel.
+
+The rest is only tested: all printing, reading names and commands, a connection's limits and ending, players who act at once, and a full hall of 500 clients. That a deal has enough cards and motifs is checked as each panel starts.
