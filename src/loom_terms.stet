@@ -53,6 +53,8 @@ spec fn Loom.has_woven(self, earlier: Loom, card: Text) -> Bool {
   @latest is some(game)
     and earlier.latest is some(earlier_game)
     and game.fabric.rows.get(earlier_game.fabric.rows.size) == earlier_game.threading.row_for(card)
+    and game.weavers.get(earlier_game.seat_to_move()) is some(weaver)
+    and if earlier.waits_only_for_line() { weaver.hand.size == earlier_game.mover().hand.size - 1 }
 }
 
 // Each weaver who is in `line` has the hand that they had.
