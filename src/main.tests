@@ -234,6 +234,38 @@ test "a client that stops reading holds nobody up, and is cut off" {
   })
 }
 
+test "a stranger who keeps reconnecting can't flood out a watcher" {
+  with_server(() => {
+    enter("ann")
+    since = checkpoint()
+    var visits = 0
+    while checkpoint().at - since.at < 2_000 {
+      visits += 1
+      name = "pest{visits}"
+      _ = send(name, "{name}\n" + "join\nstart\nleave\n".repeat(9) + "quit")
+    }
+
+    expect not write_bytes("ann", "", 1s).is_closed()
+  })
+}
+
+// Each pest has a connection of their own, and types these lines at the same time as the others.
+fn flood(pest_count: Size, lines: Str) {
+  tasks.each_index(pest_count, pest => {
+    name = "pest{pest.zero_pad(8)}"
+    _ = send(name, "{name}\n{lines}")
+  })
+}
+
+test "a crowd can't flood a weaver out of their panel" {
+  with_server(() => {
+    card = cards_on_offer(start_panel())[0]
+    flood(120, "join\nleave\n".repeat(15))
+    expect not write_bytes("ann", "", 1s).is_closed()
+    expect send("ann", "take {card}").contains("ann takes {card}.")
+  })
+}
+
 fn motif_in(text: Str) -> Text {
   (text.cut_text("Your secret motif is ").1 else panic("no motif was given")).cut(':').0
 }
