@@ -56,3 +56,49 @@ test "a client that falls too far behind is cut off" {
   expect outbox.is_last and outbox.text.ends_with("x\nYou fell too far behind. Goodbye.\n")
   expect outbox.text.size < max_outbox_size + 100
 }
+
+// ## Floods
+
+type Act = join | leave | start | move | reconnect
+type CrowdSize = Int where 1 <= it <= 30
+type Rounds = Int where 1 <= it <= 30
+
+// In each round, every pest in the crowd does these things. A second passes after the last.
+data Rush { crowd_size: CrowdSize, acts: [Act; 3], rounds: Rounds }
+
+fn pest_name(pest: Int) -> Text { "pest{pest.zero_pad(8)}" }
+
+// A pest reads all that they're sent, and has no pace, as if they had any number of connections.
+fn Hall.pester(edit self, edit tx: Tx, name: Str, act: Act) {
+  if not @outboxes.has(name) and not @enter(edit tx, name) { return }
+  _ = @take_outbox(name)
+  match act {
+    :reconnect => @exit(edit tx, name)
+    :move => {
+      if not @loom.is_weaving(name) { return }
+      for card in panel.deal(seed).market {
+        for verb in ["take", "weave"] { @respond(edit tx, name, "{verb} {card}", seed) }
+      }
+    }
+    else => @respond(edit tx, name, act.name, seed)
+  }
+}
+
+fn Hall.undergo(edit self, edit tx: Tx, rush: Rush) {
+  for _ in 0..rush.rounds {
+    for pest in 0..rush.crowd_size {
+      for act in rush.acts { @pester(edit tx, pest_name(pest), act) }
+    }
+  }
+
+  @tick(edit tx)
+}
+
+test "whatever others do, someone who reads once a second isn't cut off" (rushes: [Rush; 4]) {
+  var hall = Hall {}, tx = Tx.for_test()
+  expect hall.enter(edit tx, "ann")
+  for rush in rushes {
+    hall.undergo(edit tx, rush)
+    expect not hall.take_outbox("ann").is_last
+  }
+}
