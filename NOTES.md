@@ -13,6 +13,7 @@
 5. Nobody else learns my motif before the panel is finished.
 6. Nobody moves out of turn, or weaves a card that they didn't draft.
 7. A player who leaves or goes quiet can't hold up the loom.
+8. Nothing that others type gets me disconnected, if I read what I'm sent each second.
 
 ## Other rules
 - The draft goes along the seats and back (1 2 3 3 2 1), and the weaving goes round (1 2 3 1 2 3). Hands are face up.
@@ -27,3 +28,4 @@
 - A name is 1 to 12 of a-z and 0-9. Names and commands ignore case.
 - A connection is closed for a bad name, a minute's silence before giving one, a line over 256 bytes or unfinished after five minutes, or falling 64 KB behind. A mistyped command doesn't close it.
 - The hall holds 500 connections. Each may send 30 commands at once, and is then slowed to 10 a second.
+- Once 8 KB has been announced to everyone in a second, `join` and `start` wait their turn for a later second, and so do that player's next lines. That's about four seconds if a full hall joins at once. Nobody else's move waits.

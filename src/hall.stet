@@ -2,18 +2,27 @@
 import shared_state { SharedState, Table, Tx, Visitor }
 import tasks
 import ./loom { Loom, Notice }
-import ./protocol
+import ./protocol { Command }
 
 pub const max_outbox_size = 64 << 10  // A client that falls further behind is disconnected.
 const output_added = tasks.Notify.new()
 
+// Once this many bytes have gone to everyone in a second, `join` and `start` wait for a later one.
+// All other news follows from those two, so a flood is slowed without delaying anyone's move.
+const news_per_second = 8 << 10
+
 // If `is_last` is set, the connection ends once the text has been sent.
 pub data Outbox { text: Text = "", is_last: Bool = false }
+
+data Request { name: Text, command: Command, seed: u64 }
 
 pub type Hall {
   outboxes: Table<Text, Outbox> = Table(),
   // Frozen, so that emptying an outbox doesn't copy it.
   loom: Frozen<Loom> = Frozen.of(Loom.new()),
+  // The bytes sent to everyone since the last tick. Counting private text could betray a motif.
+  news_size: Size = 0,
+  held: Frozen<List<Request>> = Frozen.of([]),  // The commands that are waiting, oldest first.
 }
 
 pub shared port SharedHall = SharedState<Hall>
@@ -37,22 +46,41 @@ pub fn Hall.enter(edit self, edit tx: Tx, name: Str) -> Bool {
 
 pub fn Hall.exit(edit self, edit tx: Tx, name: Str) {
   @outboxes.remove(name)
+  @held.edit_value(requests => requests.retain(request => request.name != name))
   notices = @loom.edit_value(current => current.disconnect(name))
   @deliver(edit tx, notices)
 }
 
+// While this is true, don't pass on the player's next line. It ends with some output for them.
+pub fn Hall.is_holding(self, name: Str) -> Bool { @held.any(request => request.name == name) }
+
 pub fn Hall.respond(edit self, edit tx: Tx, name: Str, line: Str, seed: u64) {
   command = protocol.parse_command(line)
     else return @tell(edit tx, name, "That isn't a command. Type help.")
+  request = Request { name, command, seed }
+  if command is :join | :start and @news_size >= news_per_second {
+    @held.edit_value(requests => requests.push(request))
+  } else {
+    @run(edit tx, request)
+  }
+}
+
+pub fn Hall.tick(edit self, edit tx: Tx) {
+  @news_size = 0
+  notices = @loom.edit_value(current => current.tick())
+  @deliver(edit tx, notices)
+  while @news_size < news_per_second and not @held.is_empty() {
+    request = @held.edit_value(requests => requests.remove(0))
+    @run(edit tx, request)
+  }
+}
+
+fn Hall.run(edit self, edit tx: Tx, request: Request) {
+  Request { name, command, seed } = request
   notices = @loom.edit_value(current => current.run(name, command, seed)) catch refusal {
     return @tell(edit tx, name, refusal.reason)
   }
 
-  @deliver(edit tx, notices)
-}
-
-pub fn Hall.tick(edit self, edit tx: Tx) {
-  notices = @loom.edit_value(current => current.tick())
   @deliver(edit tx, notices)
 }
 
@@ -71,6 +99,7 @@ fn Hall.deliver(edit self, edit tx: Tx, notices: [Notice]) {
   for notice in notices {
     match notice {
       :everyone(text) => {
+        @news_size += text.size
         for name in @outboxes.keys() { @tell(edit tx, name, text) }
       }
       :only(name, text) => @tell(edit tx, name, text)

@@ -72,6 +72,7 @@ fn pest_name(pest: Int) -> Text { "pest{pest.zero_pad(8)}" }
 fn Hall.pester(edit self, edit tx: Tx, name: Str, act: Act) {
   if not @outboxes.has(name) and not @enter(edit tx, name) { return }
   _ = @take_outbox(name)
+  if @is_holding(name) and act is not :reconnect { return }
   match act {
     :reconnect => @exit(edit tx, name)
     :move => {
@@ -101,4 +102,73 @@ test "whatever others do, someone who reads once a second isn't cut off" (rushes
     hall.undergo(edit tx, rush)
     expect not hall.take_outbox("ann").is_last
   }
+}
+
+// Enters 499 pests, who all type `line`.
+fn Hall.fill(edit self, edit tx: Tx, line: Str) {
+  for pest in 0..499 {
+    _ = @enter(edit tx, pest_name(pest))
+    @respond(edit tx, pest_name(pest), line, seed)
+  }
+}
+
+test "when a full hall joins at once, all are in line within four seconds, in order" {
+  var hall = Hall {}, tx = Tx.for_test()
+  expect hall.enter(edit tx, "ann")
+  hall.fill(edit tx, "join")
+  hall.respond(edit tx, "ann", "join", seed)
+  for _ in 0..4 { hall.tick(edit tx) }
+
+  text = hall.take_outbox("ann").text
+  for pest in 0..499 {
+    expect text.contains("{pest_name(pest)} is number {pest + 1} in line")
+  }
+
+  expect text.contains("ann is number 500 in line")
+}
+
+test "a flood delays no command but join and start" {
+  var tx = Tx.for_test(), hall = hall_with_panel(edit tx)
+  hall.fill(edit tx, "join")
+  _ = hall.take_outbox("ann")
+  card = panel.deal(seed).market[0]
+  line = each("join", "start", "take {card}", "try {card}", "leave", "look", "who", "help")
+  hall.respond(edit tx, "ann", line, seed)
+  expect hall.has_output("ann") == (line != "join" and line != "start")
+  expect hall.is_holding("ann") != hall.has_output("ann")
+}
+
+test "a join that's waiting goes with its player, and isn't left for the next to take the name" {
+  var hall = Hall {}, tx = Tx.for_test()
+  hall.fill(edit tx, "join")
+  name = pest_name(498)
+  expect hall.is_holding(name)
+  hall.exit(edit tx, name)
+  if each(false, true) { expect hall.enter(edit tx, name) }
+  for _ in 0..4 { hall.tick(edit tx) }
+
+  text = hall.take_outbox(pest_name(0)).text
+  expect text.contains("{pest_name(497)} is number 498") and not text.contains(name)
+}
+
+test "a full hall's busiest second doesn't cut off a reader" {
+  var hall = Hall {}, tx = Tx.for_test()
+  expect hall.enter(edit tx, "ann")
+  hall.fill(edit tx, "join")
+  for _ in 0..5 { hall.tick(edit tx) }
+  _ = hall.take_outbox("ann")
+
+  // The line is churned, panels are woven with the whole line in their verdicts, and all leave.
+  for pest in 499 - each(0, 80)..499 {
+    for act in [Act.leave, :join] { hall.pester(edit tx, pest_name(pest), act) }
+  }
+
+  for _ in 0..50 {
+    hall.pester(edit tx, pest_name(100), :start)
+    for pest in 0..20 { hall.pester(edit tx, pest_name(pest), :move) }
+  }
+
+  for pest in reverse 0..499 { hall.pester(edit tx, pest_name(pest), :leave) }
+  outbox = hall.take_outbox("ann")
+  expect outbox.text.contains("The panel is cut") and not outbox.is_last
 }

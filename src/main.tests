@@ -1,6 +1,6 @@
 // These tests run the real main on a simulated network and clock.
 import tasks
-import server/scenarios { checkpoint, close, send_sigterm, wait, write_bytes }
+import server/scenarios { checkpoint, close, send_sigterm, wait, write_bytes, write_bytes_until }
 
 with scenarios
 
@@ -263,6 +263,33 @@ test "a crowd can't flood a weaver out of their panel" {
     flood(120, "join\nleave\n".repeat(15))
     expect not write_bytes("ann", "", 1s).is_closed()
     expect send("ann", "take {card}").contains("ann takes {card}.")
+  })
+}
+
+// Afterward, more joins are waiting than the next second can take.
+fn fill_the_news() { flood(350, "join\nleave\njoin") }
+
+test "during a flood, a join waits its turn, and the lines after it keep their order" {
+  with_server(() => {
+    enter("ann")
+    fill_the_news()
+    reply = write_bytes_until("ann", "join\njoin\nleave\nquit\n", 10s, _ => false)
+    lines = reply.bytes().utf8_lossy().lines().map(line => "{line}")
+    own = lines.filter(line => not line.starts_with("pest"))
+    expect own[0].starts_with("ann is number ")
+    expect own[1..] == ["You're already in line.", "ann leaves the line.", "Goodbye."]
+  })
+}
+
+test "a shutdown says goodbye to a client whose join is waiting" {
+  with_server(() => {
+    enter("ann")
+    fill_the_news()
+    expect not send("ann", "join").contains("ann is number")
+    since = checkpoint()
+    send_sigterm()
+    expect since.exit_codes() == [0]
+    expect receive("ann").ends_with("The hall is closing. Goodbye.\n")
   })
 }
 

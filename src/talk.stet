@@ -9,7 +9,7 @@ import ./protocol
 
 const max_line_size = 256
 
-// One line can send text to everyone, so a client that types faster than this is slowed down.
+// A client that types faster than this is slowed down.
 const pace = BucketLimit { n: 10, per: 1s, burst: 30 }
 
 pub const options: listener.Options = listener.Options {
@@ -27,6 +27,10 @@ fn exit_hall(name: Str) {
   shared_state.change(SharedHall, (state, tx) => state.exit(edit tx, name))
 }
 
+fn has_output(guest: Guest) -> Bool {
+  shared_state.read(SharedHall, state => state.has_output(guest.name))
+}
+
 pub fn handle_connection(edit connection: listener.Connection) {
   guest = admit(edit connection) else return
   connection.idle_timeout = forever  // A guest may only watch. TCP keepalive drops a dead one.
@@ -37,11 +41,14 @@ pub fn handle_connection(edit connection: listener.Connection) {
     if outbox.is_last { return }
 
     connection.mark_idle()
-    line = connection.read_line_or(
-      max_line_size,
-      hall.output_signal(guest.name),
-      () => shared_state.read(SharedHall, state => state.has_output(guest.name)),
-    ) else continue
+    signal = hall.output_signal(guest.name)
+    if shared_state.read(SharedHall, state => state.is_holding(guest.name)) {
+      connection.flush()
+      _ = connection.wait_for(signal, forever, () => has_output(guest))
+      continue
+    }
+
+    line = connection.read_line_or(max_line_size, signal, () => has_output(guest)) else continue
 
     while allowance.try_take(pace, Clock.monotonic()) is :wait(pause) {
       connection.flush()
