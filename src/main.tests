@@ -166,6 +166,13 @@ test "a flood of commands is slowed down, and none is lost" {
   })
 }
 
+test "a flood of tries at a taken name is slowed down" {
+  with_server(() => {
+    enter("ann")
+    expect send("other", "ann\n".repeat(99) + "ann").count("That name is taken.") <= 45
+  })
+}
+
 test "a burst of thirty commands isn't slowed down" {
   with_server(() => {
     enter("ann")
