@@ -173,6 +173,27 @@ test "a flood of tries at a taken name is slowed down" {
   })
 }
 
+type TryCount = Int where 0 <= it <= 80
+type Filler = Int where 0 <= it < 5
+
+test "eighty lines of any kind take five seconds, before or after a name is given" (
+  tries: TryCount,
+  fillers: [Filler; 80],
+) {
+  with_server(() => {
+    enter("ann")
+    var lines = "ann\n".repeat(tries) + "bob\n"
+    for filler in fillers[tries..] {
+      lines.add(["\n", "knit\n", "who\n", "join\n", "leave\n"][filler])
+    }
+
+    since = checkpoint()
+    reply = write_bytes_until("bob", lines + "quit\n", 10s, _ => false)
+    expect reply.bytes().ends_with("Goodbye.\n") and reply.is_closed()
+    expect 5_000 <= checkpoint().at - since.at <= 5_500
+  })
+}
+
 test "a burst of thirty commands isn't slowed down" {
   with_server(() => {
     enter("ann")
