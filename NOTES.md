@@ -27,5 +27,5 @@
 - A weaver who disconnects can't return to that panel, and their name stays taken until it's finished.
 - A name is 1 to 12 of a-z and 0-9. Names and commands ignore case.
 - A connection is closed for a bad name, a minute's silence before giving one, a line over 256 bytes or unfinished after five minutes, or falling 64 KB behind. A mistyped command doesn't close it.
-- The hall holds 500 connections. Each may send 30 commands at once, and is then slowed to 10 a second.
+- The hall holds 500 connections. Each may send 30 lines at once, and is then slowed to 10 a second. A try at a taken name counts as one.
 - Once 8 KB has been announced to everyone in a second, `join` and `start` wait their turn for a later second, and so do that player's next lines. That's about four seconds if a full hall joins at once. Nobody else's move waits.

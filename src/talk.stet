@@ -32,9 +32,9 @@ fn has_output(guest: Guest) -> Bool {
 }
 
 pub fn handle_connection(edit connection: listener.Connection) {
-  guest = admit(edit connection) else return
-  connection.idle_timeout = forever  // A guest may only watch. TCP keepalive drops a dead one.
   var allowance = Bucket.full(pace, Clock.monotonic())
+  guest = admit(edit connection, edit allowance) else return
+  connection.idle_timeout = forever  // A guest may only watch. TCP keepalive drops a dead one.
   loop {
     outbox = shared_state.change(SharedHall, (state, _) => state.take_outbox(guest.name))
     connection.send(outbox.text)
@@ -49,11 +49,7 @@ pub fn handle_connection(edit connection: listener.Connection) {
     }
 
     line = connection.read_line_or(max_line_size, signal, () => has_output(guest)) else continue
-
-    while allowance.try_take(pace, Clock.monotonic()) is :wait(pause) {
-      connection.flush()
-      if tasks.sleep(pause) is not :woke { return }
-    }
+    if not keep_pace(edit connection, edit allowance) { return }
 
     typed = line.utf8_lossy().trim().lower_ascii()
     if typed.is_empty() { continue }
@@ -64,10 +60,10 @@ pub fn handle_connection(edit connection: listener.Connection) {
 }
 
 // Returns none after a line that isn't a name, since the client may speak some other protocol.
-fn admit(edit connection: listener.Connection) -> Guest? {
+fn admit(edit connection: listener.Connection, edit allowance: Bucket) -> Guest? {
   connection.send("WILL THE CLOTH HOLD\nWhat's your name?\n")
+  connection.mark_idle()
   loop {
-    connection.mark_idle()
     name = protocol.parse_name(connection.read_line(max_line_size).utf8_lossy()) else {
       connection.send("A name is 1 to {protocol.max_name_size} of a-z and 0-9. Goodbye.\n")
       return none
@@ -78,7 +74,19 @@ fn admit(edit connection: listener.Connection) -> Guest? {
     }
 
     connection.send("That name is taken. Try another.\n")
+    connection.mark_idle()
+    if not keep_pace(edit connection, edit allowance) { return none }
   }
+}
+
+// Counts a line, and waits if it came too soon. Returns false if the wait was canceled.
+fn keep_pace(edit connection: listener.Connection, edit allowance: Bucket) -> Bool {
+  while allowance.try_take(pace, Clock.monotonic()) is :wait(pause) {
+    connection.flush()
+    if tasks.sleep(pause) is not :woke { return false }
+  }
+
+  true
 }
 
 pub fn send_goodbye(socket: net.Conn, reason: listener.EndReason) {
