@@ -25,6 +25,10 @@ pub type Hall {
   held: Frozen<List<Request>> = Frozen.of([]),  // The commands that are waiting, oldest first.
 }
 
+spec fn Hall.has_same_players(self, earlier: Hall) -> Bool {
+  every name: Text { @outboxes.has(name) == earlier.outboxes.has(name) }
+}
+
 pub shared port SharedHall = SharedState<Hall>
 
 fn Hall.visit_tables(edit self, edit visitor: Visitor) { @outboxes.visit(edit visitor) }
@@ -36,7 +40,9 @@ pub fn new() -> SharedState<Hall> { shared_state.new(Hall {}, Hall.visit_tables)
 pub fn Hall.enter(edit self, edit tx: Tx, name: Str) -> Bool {
   // **Nobody gets the name of a player who is here, or of an unfinished panel's weaver.**
   claim result == not (old @outboxes.has(name) or old @loom.has_seated(name))
-  claim if result { @outboxes.has(name) }
+  claim every other: Text {
+    @outboxes.has(other) == ((old @outboxes).has(other) or (result and other == name))
+  }
 
   if @outboxes.has(name) or @loom.is_weaving(name) { return false }
   @outboxes.put(name, Outbox {})
@@ -45,6 +51,11 @@ pub fn Hall.enter(edit self, edit tx: Tx, name: Str) -> Bool {
 }
 
 pub fn Hall.exit(edit self, edit tx: Tx, name: Str) {
+  // **A player gives up their own name, and nobody else's.**
+  claim every other: Text {
+    @outboxes.has(other) == (other != name and (old @outboxes).has(other))
+  }
+
   @outboxes.remove(name)
   @held.edit_value(requests => requests.retain(request => request.name != name))
   notices = @loom.edit_value(current => current.disconnect(name))
@@ -55,6 +66,8 @@ pub fn Hall.exit(edit self, edit tx: Tx, name: Str) {
 pub fn Hall.is_holding(self, name: Str) -> Bool { @held.any(request => request.name == name) }
 
 pub fn Hall.respond(edit self, edit tx: Tx, name: Str, line: Str, seed: u64) {
+  claim @has_same_players(old self)
+
   command = protocol.parse_command(line)
     else return @tell(edit tx, name, "That isn't a command. Type help.")
   request = Request { name, command, seed }
@@ -66,16 +79,22 @@ pub fn Hall.respond(edit self, edit tx: Tx, name: Str, line: Str, seed: u64) {
 }
 
 pub fn Hall.tick(edit self, edit tx: Tx) {
+  claim @has_same_players(old self)
+
   @news_size = 0
   notices = @loom.edit_value(current => current.tick())
   @deliver(edit tx, notices)
   while @news_size < news_per_second and not @held.is_empty() {
+    invariant @has_same_players(old self)
+
     request = @held.edit_value(requests => requests.remove(0))
     @run(edit tx, request)
   }
 }
 
 fn Hall.run(edit self, edit tx: Tx, request: Request) {
+  claim @has_same_players(old self)
+
   Request { name, command, seed } = request
   notices = @loom.edit_value(current => current.run(name, command, seed)) catch refusal {
     return @tell(edit tx, name, refusal.reason)
@@ -92,10 +111,14 @@ pub fn output_signal(name: Str) -> tasks.Notify { output_added.derive_from_text(
 pub fn Hall.has_output(self, name: Str) -> Bool { @outboxes.at(name).text != "" }
 
 pub fn Hall.take_outbox(edit self, name: Str) -> Outbox {
+  claim @has_same_players(old self)
+
   replace(edit @outboxes.at_to_edit(name), Outbox {})
 }
 
 fn Hall.deliver(edit self, edit tx: Tx, notices: [Notice]) {
+  claim @has_same_players(old self)
+
   for notice in notices {
     match notice {
       :everyone(text) => {
