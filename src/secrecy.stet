@@ -64,6 +64,17 @@ pub fn start_keeps_secret(
   proof_only(twins.are_mid_panel() and sound_alike(a_said, b_said, twins.owner))
 }
 
+// The proof above begins with a deal. This one shows that the `start` command has no other use for
+// its seed, from which anyone could work out the motifs.
+pub fn seed_only_deals(loom: Loom, name: Str, seed: u64) -> ProofOnly<Bool> {
+  claim result
+
+  var commanded = copy loom, started = copy loom
+  said = reply_to(edit commanded, Typed { name, command: :start, seed })
+  expected = started.start(name, panel.deal(seed)) catch refusal { [:only(name, refusal.reason)] }
+  proof_only(identical(commanded, started) and said == expected)
+}
+
 pub fn tick_keeps_secret(edit twins: Twins) -> ProofOnly<Bool> {
   proved require twins.are_mid_panel()
   claim result
