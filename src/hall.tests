@@ -172,3 +172,26 @@ test "a full hall's busiest second doesn't cut off a reader" {
   outbox = hall.take_outbox("ann")
   expect outbox.text.contains("The panel is cut") and not outbox.is_last
 }
+
+type Pest = Int where 0 <= it < 4
+type Seconds = Int where 1 <= it <= 130
+type Event = act(Pest, Act) | silence(Seconds) | busy_second
+
+// A notice for someone who has gone would panic, and in a tick that would end the server.
+test "whoever goes, and whenever, nothing is left waiting for them" (events: List<Event>) {
+  var hall = Hall {}, tx = Tx.for_test()
+  for pest in 0..each(1, 2, 4) { hall.pester(edit tx, pest_name(pest), :join) }
+  for event in [Event.act(0, :start)] + events + [:silence(1)] + List.filled(3, :silence(120)) {
+    match event {
+      :act(pest, act) => hall.pester(edit tx, pest_name(pest), act)
+      :silence(seconds) => {
+        for _ in 0..seconds { hall.tick(edit tx) }
+      }
+      :busy_second => hall.news_size = news_per_second
+    }
+  }
+
+  for pest in 0..4 {
+    expect not hall.is_holding(pest_name(pest)) and not hall.loom.is_weaving(pest_name(pest))
+  }
+}
