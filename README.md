@@ -56,4 +56,4 @@ The proofs cover the loom, which is given each command with its sender's name, a
 - From the start of a panel until the step that finishes it, nothing that the loom addresses to anyone else depends on your motif. That covers every command and refusal, timeouts and disconnections, for every seat (src/secrecy.stet). It starts from the deal, whose random seed `start` uses for nothing else, and says nothing of timing. That the deal is random, and that each notice reaches only the connections that it's addressed to, are only tested. A panel's motifs differ, so a weaver does know that nobody else has theirs.
 - The hall refuses a name exactly when its holder is still there, or it belongs to a weaver of an unfinished panel. A holder is there from entering until their own exit, whatever else happens. That a connection exits as it ends is only tested.
 
-The rest is only tested: all printing, reading names and commands, a connection's limits and ending, players who act at once, and a full hall of 500 clients. That a deal has enough cards and motifs is checked as each panel starts.
+The rest is only tested: all printing, reading names and commands, a connection's limits and ending, the slowing of floods, players who act at once, and a full hall of 500 clients. That a deal has enough cards and motifs is checked as each panel starts.
