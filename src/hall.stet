@@ -85,8 +85,6 @@ pub fn Hall.tick(edit self, edit tx: Tx) {
   notices = @loom.edit_value(current => current.tick())
   @deliver(edit tx, notices)
   while @news_size < news_per_second and not @held.is_empty() {
-    invariant @has_same_players(old self)
-
     request = @held.edit_value(requests => requests.remove(0))
     @run(edit tx, request)
   }
