@@ -1,6 +1,7 @@
-// The text that shows a panel to the players.
+// The text that shows a panel or a match to the players.
 import ./cloth { Cloth, Row, thread_name, width }
 import ./layers
+import ./matches { Match }
 import ./motifs { Place }
 import ./panel { Panel }
 import ./score
@@ -137,5 +138,18 @@ fn name_winners(game: Panel, scores: [score.Score]) -> Text {
     if scores.all(other => other.points <= earned.points) { winners.push(game.weavers[seat].name) }
   }
 
-  "{winners.join(" and ")} {if winners.size == 1 { "wins" } else { "share" }} the panel."
+  award("panel", winners)
 }
+
+fn award(prize: Str, winners: [Text]) -> Text {
+  "{winners.join(" and ")} {if winners.size == 1 { "wins" } else { "share" }} the {prize}."
+}
+
+// The sort is stable, so ties stay in the first panel's seat order.
+pub fn match_standings(current: Match) -> Text {
+  order = List.filled_by(current.weavers.size, at => at).sorted_by(at => -current.points[at])
+  entries = order.map(at => "{current.weavers[at]} {current.points[at]}")
+  "Match after {current.panels_finished} of {current.panel_count} panels: {entries.join(", ")}."
+}
+
+pub fn match_result(current: Match) -> Text { award("match", current.leaders()) }
