@@ -1,7 +1,8 @@
-// The one loom: who is in line for it, and the panel that's on it. Nothing here waits or sends, so
-// each method returns the notices that it causes.
+// The one loom: who is in line for it, and the panel or match that's on it. Nothing here waits or
+// sends, so each method returns the notices that it causes.
 part loom_terms, secrecy
 
+import ./matches { Match, Rounds }
 import ./motifs { Motif }
 import ./panel { IllegalMove, Panel }
 import ./protocol { Command }
@@ -10,6 +11,7 @@ import ./views
 
 const turn_seconds = 120
 const warning_seconds = 20
+const break_seconds = 30
 
 pub type Notice = everyone(Text) | only(name: Text, text: Text)
 
@@ -20,6 +22,7 @@ pub type Loom {
   line: List<Text> = [],             // Weavers keep their places in line while they weave.
   totals: Map<Text, Int> = Map(),    // Has each connected player who has ever joined the line.
   latest: Panel? = none,             // A finished panel stays on show until the next begins.
+  current_match: Match? = none,      // While it has no unfinished panel, it's in a break.
   seconds_left: Int = turn_seconds,  // The time that the mover has.
 }
   claim 1 <= @seconds_left <= 120
@@ -111,7 +114,7 @@ pub fn Loom.run(edit self, name: Str, command: Command, seed: u64) -> List<Notic
     :weave(card) => @move("{name} weaves {card}.", game => game.weave(name, card))
     :preview(card) => [:only(name, @preview(name, card))]
     :look => [:only(name, @view_for(name))]
-    :who => [:only(name, @standings())]
+    :who => [:only(name, @who())]
     :help => [:only(name, protocol.help)]
   }
 }
@@ -157,8 +160,12 @@ fn Loom.join(edit self, name: Str) -> List<Notice> {
   if @line.has(name) { fail Refusal { reason: "You're already in line." } }
   @line.push(name)
   if not @totals.has(name) { @totals[name] = 0 }
-  hint = if @is_busy() { "A panel is under way." } else { "Anyone in line may type start." }
-  [:everyone("{name} is number {@line.size} in line. {hint}")]
+  [:everyone("{name} is number {@line.size} in line. {@hint()}")]
+}
+
+fn Loom.hint(self) -> Text {
+  if @current_match is not none { return "A match is under way." }
+  if @is_busy() { "A panel is under way." } else { "Anyone in line may type start." }
 }
 
 fn Loom.leave(edit self, name: Str) -> List<Notice> {
@@ -207,13 +214,21 @@ fn Loom.standings(self) -> Text {
   "In line, with points so far: {entries.join(", ")}"
 }
 
+fn Loom.who(self) -> Text {
+  current = @current_match else return @standings()
+  "{@standings()}\n{views.match_standings(current)}"
+}
+
 // ## The panel
 
 fn Loom.start(edit self, name: Str, dealt: panel.Deal) -> List<Notice> {
   if @is_busy() { fail Refusal { reason: "A panel is already under way." } }
+  if @current_match is not none { return @cut_break_short(name, dealt) }
   if not @line.has(name) { fail Refusal { reason: "Type join first." } }
+  @begin_panel(copy @line.first_items(panel.max_weavers), dealt)
+}
 
-  names = @line.first_items(panel.max_weavers)
+fn Loom.begin_panel(edit self, names: [Text], dealt: panel.Deal) -> List<Notice> {
   game = Panel(names, dealt)
   var notices: List<Notice> = [:everyone("A new panel for {names.join(", ")}.")]
   notices.append(names.map(weaver => tell_motif(game, weaver)))
@@ -294,10 +309,15 @@ fn Loom.next_turn(edit self) -> List<Notice> {
   if game.phase() is not :finished { return notices + announce_turn(game) }
 
   add_points(edit @totals, game)
+  verdict = views.verdict(game)
+  if edit @current_match is some(current) {
+    current.record(game)
+    return notices + [:everyone("{verdict}\n{@close_match_panel()}")]
+  }
 
   // Only the first weaver goes to the back, so everyone gets a panel in each seat.
   send_to_back(edit @line, game.weavers[0].name)
-  notices + [:everyone("{views.verdict(game)}\n{@standings()}\nType start for another panel.")]
+  notices + [:everyone("{verdict}\n{@standings()}\nType start for another panel.")]
 }
 
 fn send_to_back(edit line: List<Text>, name: Str) {
@@ -372,4 +392,59 @@ fn Loom.preview(self, name: Str, card: Str) -> Text {
   }
 
   views.preview(game, name, card)
+}
+
+// ## The match
+
+fn Loom.start_match(edit self, name: Str, rounds: Rounds, dealt: panel.Deal) -> List<Notice> {
+  if @current_match is not none { fail Refusal { reason: "A match is already under way." } }
+  if @is_busy() { fail Refusal { reason: "A panel is already under way." } }
+  if not @line.has(name) { fail Refusal { reason: "Type join first." } }
+  if @line.size < 2 { fail Refusal { reason: "A match needs two weavers." } }
+  if rounds > 1 and @line.size > panel.max_weavers {
+    fail Refusal { reason: "Others are waiting, so play one round." }
+  }
+
+  current = Match(@line.first_items(panel.max_weavers), rounds)
+  news = "A match of {current.panel_count} panels for {current.weavers.join(", ")}."
+  @current_match = current
+  notices: List<Notice> = [:everyone(news)]
+  notices + @begin_match_panel(dealt)
+}
+
+fn Loom.begin_match_panel(edit self, dealt: panel.Deal) -> List<Notice> {
+  current = @current_match else panic("a match is under way")
+  news = "Panel {current.panels_finished + 1} of {current.panel_count}."
+  notices: List<Notice> = [:everyone(news)]
+  notices + @begin_panel(current.seating(), dealt)
+}
+
+// Begins a break or ends the match, and returns the lines that follow the verdict.
+fn Loom.close_match_panel(edit self) -> Text {
+  current = @current_match else panic("a match is under way")
+  standings = views.match_standings(current)
+  if current.is_played_out() {
+    return "{standings}\n{@end_match(views.match_result(current))}"
+  }
+
+  "{standings}\nThe next panel begins in {break_seconds} seconds, or when a weaver types start."
+}
+
+fn Loom.cut_break_short(edit self, name: Str, dealt: panel.Deal) -> List<Notice> {
+  current = @current_match else panic("a break is part of a match")
+  if not current.weavers.has(name) { fail Refusal { reason: "A match is already under way." } }
+  if not @line.has(name) { fail Refusal { reason: "Type join first." } }
+  if @weavers_in_line(current).size < 2 { fail Refusal { reason: "Waiting for another weaver." } }
+  @begin_match_panel(dealt)
+}
+
+// They're in the line's order.
+fn Loom.weavers_in_line(self, current: Match) -> List<Text> {
+  @line.filter(name => current.weavers.has(name))
+}
+
+fn Loom.end_match(edit self, outcome: Str) -> Text {
+  ended = @current_match.take() else panic("a match is under way")
+  for name in @weavers_in_line(ended) { send_to_back(edit @line, name) }
+  "{outcome}\n{@standings()}\nType start for a panel, or match for a match."
 }

@@ -113,6 +113,145 @@ test "the mover is reminded of their motif" {
   expect loom.play_first_card()[1] is :only("bob", text) and text.contains("rain")
 }
 
+// ## Matches
+
+const break_line = "The next panel begins in 30 seconds, or when a weaver types start."
+const closing_hint = "Type start for a panel, or match for a match."
+
+fn in_match(line: [Text], rounds: Rounds) -> Loom {
+  var loom = lined_up(line)
+  _ = loom.start_match(line[0], rounds, panel.deal(0))
+  loom
+}
+
+fn announced(notices: [Notice]) -> List<Text> {
+  notices.flat_map(notice => match notice {
+    :everyone(text) => text.lines().map(line => "{line}")
+    :only(_, _) => []
+  })
+}
+
+// Returns the verdict's last line, and those that follow it.
+fn Loom.finish_panel(edit self) -> List<Text> {
+  var lines = List<Text>()
+  while @is_busy() { lines = announced(@play_first_card()) }
+  lines[(lines.find_where(line => line.ends_with(" the panel.")) else panic("no verdict"))..]
+}
+
+// These deals give two weavers these scores, in seat order, if each plays their first card.
+fn deal_scoring(first: Int, second: Int) -> panel.Deal {
+  match (first, second) {
+    (38, -8) => panel.Deal {
+      threading: :straight,
+      market: ["12", "23", "45", "34", "56", "16"],
+      motifs: [:stairs, :rain],
+    }
+    (20, -3) => panel.deal(2766)
+    (10, 4) => panel.deal(1277)
+    (9, -4) => panel.deal(886)
+    (7, 0) => panel.deal(1133)
+    (6, -2) => panel.deal(225)
+    (5, 3) => panel.deal(364)
+    else => panic("no such deal")
+  }
+}
+
+test "a match's refusals come in order" {
+  var loom = Loom.new(), dealt = panel.deal(0)
+  expect loom.start_match("ann", 2, dealt) fails Refusal { reason: "Type join first." }
+  _ = loom.join("ann")
+  expect loom.start_match("ann", 2, dealt) fails Refusal { reason: "A match needs two weavers." }
+  for name in ["bob", "cy", "di"] { _ = loom.join(name) }
+  expect loom.start_match("eve", 2, dealt) fails Refusal { reason: "Type join first." }
+  expect loom.start_match("di", each(2, 3), dealt) fails Refusal {
+    reason: "Others are waiting, so play one round.",
+  }
+
+  asker = each("ann", "eve")
+  _ = loom.start("bob", dealt)
+  expect loom.start_match(asker, 2, dealt) fails Refusal { reason: "A panel is already under way." }
+  _ = loom.finish_panel()
+  _ = loom.start_match("ann", 1, dealt)
+  expect loom.start_match(asker, 2, dealt) fails Refusal { reason: "A match is already under way." }
+  expect loom.start(asker, dealt) fails Refusal { reason: "A panel is already under way." }
+}
+
+test "two weavers play a match" {
+  var loom = lined_up(names[..2])
+  expect announced(loom.start_match("bob", 1, deal_scoring(38, -8)))[..3]
+    == ["A match of 2 panels for ann, bob.", "Panel 1 of 2.", "A new panel for ann, bob."]
+  expect loom.who()
+    == "In line, with points so far: ann 0, bob 0\nMatch after 0 of 2 panels: ann 0, bob 0."
+  expect loom.finish_panel()
+    == ["ann wins the panel.", "Match after 1 of 2 panels: ann 38, bob -8.", break_line]
+
+  expect announced(loom.start("ann", deal_scoring(20, -3)))[..2]
+    == ["Panel 2 of 2.", "A new panel for bob, ann."]
+  expect loom.finish_panel() == [
+    "bob wins the panel.",
+    "Match after 2 of 2 panels: ann 35, bob 12.",
+    "ann wins the match.",
+    "In line, with points so far: ann 35, bob 12",
+    closing_hint,
+  ]
+  expect loom.who() == "In line, with points so far: ann 35, bob 12"
+}
+
+test "earlier points don't count in a match, and a tie is shared" {
+  var loom = lined_up(names[..2])
+  _ = loom.start("ann", deal_scoring(10, 4))
+  _ = loom.finish_panel()
+  expect announced(loom.start_match("ann", 2, deal_scoring(5, 3)))[..3]
+    == ["A match of 4 panels for bob, ann.", "Panel 1 of 4.", "A new panel for bob, ann."]
+  for (seats, first, second) in [("ann, bob", 6, -2), ("bob, ann", 9, -4), ("ann, bob", 7, 0)] {
+    _ = loom.finish_panel()
+    expect announced(loom.start("bob", deal_scoring(first, second)))[1]
+      == "A new panel for {seats}."
+  }
+
+  expect loom.finish_panel()[1..] == [
+    "Match after 4 of 4 panels: bob 12, ann 12.",
+    "bob and ann share the match.",
+    "In line, with points so far: bob 16, ann 22",
+    closing_hint,
+  ]
+}
+
+test "weavers keep their seats while someone waits, and then go to the back" {
+  var loom = lined_up(names + ["di"]), dealt = panel.deal(0)
+  expect announced(loom.start_match("di", 1, dealt))[0] == "A match of 3 panels for ann, bob, cy."
+  _ = loom.finish_panel()
+  expect loom.start("di", dealt) fails Refusal { reason: "A match is already under way." }
+  expect loom.start_match("ann", 1, dealt) fails Refusal { reason: "A match is already under way." }
+  _ = loom.leave("ann")
+  expect loom.join("ann") == [:everyone("ann is number 4 in line. A match is under way.")]
+  for seats in ["bob, cy, ann", "cy, ann, bob"] {
+    expect announced(loom.start("ann", dealt))[1] == "A new panel for {seats}."
+    _ = loom.finish_panel()
+  }
+
+  expect loom.line == ["di", "bob", "cy", "ann"]
+}
+
+test "in a break, start needs two weavers in line, and no panel is under way" {
+  var loom = in_match(names[..2], 1)
+  _ = loom.finish_panel()
+  _ = loom.leave("bob")
+  _ = loom.join("cy")
+  for (name, command, reply) in [
+    ("di", Command.start, "A match is already under way."),
+    ("bob", :start, "Type join first."),
+    ("ann", :start, "Waiting for another weaver."),
+    ("ann", :preview("135"), "No panel is under way."),
+    ("ann", :draft("135"), "No panel is under way."),
+    ("ann", :weave("135"), "No panel is under way."),
+  ] {
+    expect loom.answer(name, command, 0) == [:only(name, reply)]
+  }
+
+  expect loom.view_for("ann").contains("The panel is cut")
+}
+
 // ## Whatever the players do
 
 const players: List<Text> = ["ann", "bob", "cy", "di"]
