@@ -35,10 +35,10 @@ fn Hall.visit_tables(edit self, edit visitor: Visitor) { @outboxes.visit(edit vi
 
 pub fn new() -> SharedState<Hall> { shared_state.new(Hall {}, Hall.visit_tables) }
 
-// Returns false if the name is taken. A weaver's name stays taken until their panel is finished,
-// even if they've gone, or a stranger could use it to see their motif.
+// Returns false if the name is taken. A weaver's name stays taken until their panel or match is
+// over, even if they've gone, or a stranger could use it to see their motif.
 pub fn Hall.enter(edit self, edit tx: Tx, name: Str) -> Bool {
-  // **Nobody gets the name of a player who is here, or of an unfinished panel's weaver.**
+  // **Nobody gets the name of a player who is here, or of a weaver who still has a seat.**
   claim result == not (old @outboxes.has(name) or old @loom.has_seated(name))
   claim every other: Text {
     @outboxes.has(other) == ((old @outboxes).has(other) or (result and other == name))

@@ -63,6 +63,7 @@ fn Loom.is_busy(self) -> Bool { @latest is some(game) and game.phase() is not :f
 pub fn Loom.is_weaving(self, name: Str) -> Bool {
   claim result == @has_seated(name)
 
+  if @current_match is some(current) and current.weavers.has(name) { return true }
   @is_busy() and @latest is some(game) and game.seat_of(name) is not none
 }
 
@@ -231,7 +232,11 @@ fn Loom.start(edit self, name: Str, dealt: panel.Deal) -> List<Notice> {
 fn Loom.begin_panel(edit self, names: [Text], dealt: panel.Deal) -> List<Notice> {
   game = Panel(names, dealt)
   var notices: List<Notice> = [:everyone("A new panel for {names.join(", ")}.")]
-  notices.append(names.map(weaver => tell_motif(game, weaver)))
+
+  // A match keeps the seat of a weaver who has disconnected, and there's nobody to tell.
+  for weaver in names {
+    if @totals.has(weaver) { notices.push(tell_motif(game, weaver)) }
+  }
 
   @latest = game
   notices + @next_turn()

@@ -252,6 +252,55 @@ test "in a break, start needs two weavers in line, and no panel is under way" {
   expect loom.view_for("ann").contains("The panel is cut")
 }
 
+fn addressees(notices: [Notice]) -> List<Text> {
+  notices.filter_map(notice => if notice is :only(name, _) { name } else { none })
+}
+
+test "a weaver who is out of the line is told their motif, and gets their turns back by join" {
+  var loom = in_match(names, 1)
+  _ = loom.finish_panel()
+  _ = loom.leave("bob")
+  opening = loom.start("ann", panel.Deal { ..panel.deal(0), market: twill })
+  expect addressees(opening)[..3] == ["bob", "cy", "ann"]
+  expect announced(opening).has("The loom takes 12 for bob.")
+  _ = loom.join("bob")
+  for _ in 0..4 { _ = loom.play_first_card() }
+  expect loom.play_first_card()[0] == :everyone("bob takes 16.")
+}
+
+test "a weaver who disconnects keeps their seat and their name, and can win" {
+  var loom = lined_up(names)
+  _ = loom.start_match("ann", 1, panel.deal(3))  // With the later deals, this puts cy ahead.
+  _ = loom.disconnect("cy")
+  for number in [2, 3] {
+    expect loom.is_weaving("cy")
+    expect loom.finish_panel()[1].contains(" cy ")
+    expect loom.is_weaving("cy")
+    opening = loom.start("ann", panel.deal(u64(number)))
+    expect not addressees(opening).has("cy")
+    expect announced(opening)[2].ends_with(" for cy.") == (number == 3)
+  }
+
+  expect loom.finish_panel()[2] == "cy wins the match."
+  expect not loom.is_weaving("cy")
+  _ = loom.join("cy")
+  expect loom.who().ends_with(", cy 0")
+}
+
+test "a match's last panel is played out even if everyone goes" {
+  var loom = lined_up(names[..2])
+  _ = loom.start_match("ann", 1, deal_scoring(38, -8))
+  _ = loom.finish_panel()
+  _ = loom.start("ann", deal_scoring(20, -3))
+  _ = loom.disconnect("ann")
+  expect announced(loom.disconnect("bob")).last_items(4) == [
+    "Match after 2 of 2 panels: ann 35, bob 12.",
+    "ann wins the match.",
+    "Nobody is in line.",
+    closing_hint,
+  ]
+}
+
 // ## Whatever the players do
 
 const players: List<Text> = ["ann", "bob", "cy", "di"]

@@ -2,9 +2,10 @@
 part of loom
 
 pub spec fn Loom.has_seated(self, name: Str) -> Bool {
-  @latest is some(game)
-    and game.moves_made() < 12
-    and any weaver in game.weavers { weaver.name == name }
+  (@current_match is some(current) and current.weavers.has(name))
+    or (@latest is some(game)
+      and game.moves_made() < 12
+      and any weaver in game.weavers { weaver.name == name })
 }
 
 // This is 0 when the loom is free.
