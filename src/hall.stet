@@ -78,11 +78,11 @@ pub fn Hall.respond(edit self, edit tx: Tx, name: Str, line: Str, seed: u64) {
   }
 }
 
-pub fn Hall.tick(edit self, edit tx: Tx) {
+pub fn Hall.tick(edit self, edit tx: Tx, seed: u64) {
   claim @has_same_players(old self)
 
   @news_size = 0
-  notices = @loom.edit_value(current => current.tick())
+  notices = @loom.edit_value(current => current.tick(seed))
   @deliver(edit tx, notices)
   while @news_size < news_per_second and not @held.is_empty() {
     request = @held.edit_value(requests => requests.remove(0))

@@ -18,7 +18,7 @@ test "each weaver's name stays taken until the panel is finished" {
   hall.exit(edit tx, absent)
   for _ in 0..2 * 120 {
     expect not hall.enter(edit tx, absent)
-    hall.tick(edit tx)
+    hall.tick(edit tx, seed)
   }
 
   expect hall.enter(edit tx, absent)
@@ -39,7 +39,7 @@ test "a motif reaches only its own weaver's outbox" {
     for asker in names + ["di"] { hall.respond(edit tx, asker, "look", seed) }
   }
 
-  for _ in 0..2 * 120 { hall.tick(edit tx) }
+  for _ in 0..2 * 120 { hall.tick(edit tx, seed) }
   for reader in names + ["di"] {
     text = hall.take_outbox(reader).text
     expect text.contains("bob ran out of time")
@@ -92,7 +92,7 @@ fn Hall.undergo(edit self, edit tx: Tx, rush: Rush) {
     }
   }
 
-  @tick(edit tx)
+  @tick(edit tx, seed)
 }
 
 test "whatever others do, someone who reads once a second isn't cut off" (rushes: [Rush; 4]) {
@@ -117,7 +117,7 @@ test "when a full hall joins at once, all are in line within four seconds, in or
   expect hall.enter(edit tx, "ann")
   hall.fill(edit tx, "join")
   hall.respond(edit tx, "ann", "join", seed)
-  for _ in 0..4 { hall.tick(edit tx) }
+  for _ in 0..4 { hall.tick(edit tx, seed) }
 
   text = hall.take_outbox("ann").text
   for pest in 0..499 {
@@ -145,7 +145,7 @@ test "a join that's waiting goes with its player, and isn't left for the next to
   expect hall.is_holding(name)
   hall.exit(edit tx, name)
   if each(false, true) { expect hall.enter(edit tx, name) }
-  for _ in 0..4 { hall.tick(edit tx) }
+  for _ in 0..4 { hall.tick(edit tx, seed) }
 
   text = hall.take_outbox(pest_name(0)).text
   expect text.contains("{pest_name(497)} is number 498") and not text.contains(name)
@@ -155,7 +155,7 @@ test "a full hall's busiest second doesn't cut off a reader" {
   var hall = Hall {}, tx = Tx.for_test()
   expect hall.enter(edit tx, "ann")
   hall.fill(edit tx, "join")
-  for _ in 0..5 { hall.tick(edit tx) }
+  for _ in 0..5 { hall.tick(edit tx, seed) }
   _ = hall.take_outbox("ann")
 
   // The line is churned, panels are woven with the whole line in their verdicts, and all leave.
@@ -185,7 +185,7 @@ test "whoever goes, and whenever, nothing is left waiting for them" (events: Lis
     match event {
       :act(pest, act) => hall.pester(edit tx, pest_name(pest), act)
       :silence(seconds) => {
-        for _ in 0..seconds { hall.tick(edit tx) }
+        for _ in 0..seconds { hall.tick(edit tx, seed) }
       }
       :busy_second => hall.news_size = news_per_second
     }

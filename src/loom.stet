@@ -23,7 +23,7 @@ pub type Loom {
   totals: Map<Text, Int> = Map(),    // Has each connected player who has ever joined the line.
   latest: Panel? = none,             // A finished panel stays on show until the next begins.
   current_match: Match? = none,      // While it has no unfinished panel, it's in a break.
-  seconds_left: Int = turn_seconds,  // The time that the mover has.
+  seconds_left: Int = turn_seconds,  // The time that the mover has, or that's left of a break.
 }
   claim 1 <= @seconds_left <= 120
   // Nobody has two places in line or two seats.
@@ -120,8 +120,9 @@ pub fn Loom.run(edit self, name: Str, command: Command, seed: u64) -> List<Notic
   }
 }
 
-// Call this once a second. A mover who runs out of time is taken out of the line.
-pub fn Loom.tick(edit self) -> List<Notice> {
+// Call this once a second. A mover who runs out of time is taken out of the line. `seed`
+// decides the deal, if a break runs out.
+pub fn Loom.tick(edit self, seed: u64) -> List<Notice> {
   claim terminates
 
   // **Each second brings the end of the panel closer,** and it's never over 24 minutes away.
@@ -144,7 +145,7 @@ pub fn Loom.tick(edit self) -> List<Notice> {
     identical(self, old self)
   }
 
-  if not @is_busy() { return [] }
+  if not @is_busy() { return @count_down_break(seed) }
   name = (@latest else panic("a busy loom has a panel")).mover().name
   if @seconds_left == 1 {
     return @step_out(name, "{name} ran out of time, and is out of the line until they type join.")
@@ -432,6 +433,7 @@ fn Loom.close_match_panel(edit self) -> Text {
     return "{standings}\n{@end_match(views.match_result(current))}"
   }
 
+  @seconds_left = break_seconds
   "{standings}\nThe next panel begins in {break_seconds} seconds, or when a weaver types start."
 }
 
@@ -441,6 +443,22 @@ fn Loom.cut_break_short(edit self, name: Str, dealt: panel.Deal) -> List<Notice>
   if not @line.has(name) { fail Refusal { reason: "Type join first." } }
   if @weavers_in_line(current).size < 2 { fail Refusal { reason: "Waiting for another weaver." } }
   @begin_match_panel(dealt)
+}
+
+fn Loom.count_down_break(edit self, seed: u64) -> List<Notice> {
+  if @current_match is none { return [] }
+  if @seconds_left == 1 { return @end_break(panel.deal(seed)) }
+  @seconds_left -= 1
+  []
+}
+
+fn Loom.end_break(edit self, dealt: panel.Deal) -> List<Notice> {
+  current = @current_match else panic("a break is part of a match")
+  match @weavers_in_line(current) {
+    [] => [:everyone(@end_match("The match is abandoned."))]
+    [name] => [:everyone(@end_match("{name} wins the match by default."))]
+    else => @begin_match_panel(dealt)
+  }
 }
 
 // They're in the line's order.

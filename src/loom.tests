@@ -65,7 +65,7 @@ test "a panel is finished whenever all of its weavers go" {
 test "nothing but a move restarts the clock" {
   var loom = lined_up(names + ["di"])
   _ = loom.run("ann", :start, 7)
-  for _ in 0..60 { _ = loom.tick() }
+  for _ in 0..60 { _ = loom.tick(7) }
   _ = loom.undergo(each(:typed(3, :leave), :hang_up(3), :typed(1, :leave), :hang_up(2)), 7)
   _ = loom.run("eve", :join, 7)
   for command in [Command.look, :join, :draft("7"), :preview(panel.deal(7).market[0])] {
@@ -73,14 +73,14 @@ test "nothing but a move restarts the clock" {
   }
 
   expect loom.undergo(:silence(59), 7) == [:only("ann", "You have 20 seconds left.")]
-  expect loom.tick()[0] is :everyone(news) and news.starts_with("ann ran out of time")
+  expect loom.tick(7)[0] is :everyone(news) and news.starts_with("ann ran out of time")
 }
 
 test "a weaver who keeps joining again holds the loom for two minutes a turn" {
   var loom = lined_up(names[..2]), seconds = 0
   _ = loom.run("ann", :start, 7)
   while loom.is_busy() and seconds < 10_000 {
-    _ = loom.tick()
+    _ = loom.tick(7)
     seconds += 1
     for name in names[..2] { _ = loom.answer(name, :join, 7) }
   }
@@ -301,6 +301,59 @@ test "a match's last panel is played out even if everyone goes" {
   ]
 }
 
+test "a break lasts 30 seconds whatever is typed, and then the mover has two full minutes" {
+  var loom = in_match(names[..2], 1)
+  _ = loom.finish_panel()
+  expect loom.undergo(:silence(5), 7).is_empty()
+  _ = loom.leave("bob")
+  for name in names[..2] { _ = loom.answer(name, :start, 7) }
+  expect loom.undergo(:silence(15), 7).is_empty()
+  _ = loom.join("bob")
+  expect loom.undergo(:silence(9), 7).is_empty()
+  expect announced(loom.tick(8))[..2] == ["Panel 2 of 2.", "A new panel for bob, ann."]
+  expect loom.latest == Panel(["bob", "ann"], panel.deal(8))
+
+  expect loom.undergo(:silence(119), 7) == [:only("bob", "You have 20 seconds left.")]
+  expect announced(loom.tick(7))[0].starts_with("bob ran out of time")
+}
+
+test "the only weaver in line as a break runs out wins by default, even from behind" {
+  var loom = lined_up(names[..2])
+  _ = loom.start_match("ann", 1, deal_scoring(38, -8))
+  _ = loom.finish_panel()
+  _ = loom.undergo(each(:typed(0, :leave), :hang_up(0)), 7)
+  _ = loom.join("cy")
+  expect loom.undergo(:silence(29), 7).is_empty()
+  expect announced(loom.tick(7))
+    == ["bob wins the match by default.", "In line, with points so far: cy 0, bob -8", closing_hint]
+  expect not loom.is_weaving("ann")
+  expect announced(loom.start("cy", panel.deal(0)))[0] == "A new panel for cy, bob."
+}
+
+test "a match is abandoned if no weaver is in line as a break runs out" {
+  var loom = in_match(names[..2], 1)
+  _ = loom.finish_panel()
+  for name in names[..2] { _ = loom.leave(name) }
+  expect loom.who().starts_with("Nobody is in line.\nMatch after 1 of 2 panels: ")
+  expect loom.undergo(:silence(29), 7).is_empty()
+  expect announced(loom.tick(7)) == ["The match is abandoned.", "Nobody is in line.", closing_hint]
+  expect loom.join("cy") == [:everyone("cy is number 1 in line. Anyone in line may type start.")]
+  expect announced(loom.start("cy", panel.deal(0)))[0] == "A new panel for cy."
+}
+
+test "the longest match ends, even if its weavers only ever type join" {
+  var loom = in_match(names, 3), seconds = 0, last = List<Notice>()
+  while loom.current_match is not none and seconds < 20_000 {
+    last = loom.tick(7)
+    seconds += 1
+    for name in names { _ = loom.answer(name, :join, 7) }
+  }
+
+  // Twice in each panel a weaver has two turns running, and the loom plays the second.
+  expect seconds == 9 * 10 * 120 + 8 * 30
+  expect announced(last).any(line => line.starts_with("Match after 9 of 9 panels"))
+}
+
 // ## Whatever the players do
 
 const players: List<Text> = ["ann", "bob", "cy", "di"]
@@ -332,7 +385,7 @@ fn Loom.undergo(edit self, event: Event, seed: u64) -> List<Notice> {
     }
     :good_move => if @is_busy() { @play_first_card() } else { [] }
     :hang_up(player) => @disconnect(players[player])
-    :silence(seconds) => List.filled_by(seconds, _ => @tick()).flat_map(notices => notices)
+    :silence(seconds) => List.filled_by(seconds, _ => @tick(seed)).flat_map(notices => notices)
   }
 }
 
@@ -392,7 +445,7 @@ test "whatever happens, a refusal changes nothing and the loom comes free in tim
     }
   }
 
-  for _ in 0..3 * 120 { _ = loom.tick() }
+  for _ in 0..3 * 120 { _ = loom.tick(7) }
   expect not loom.is_busy()
 }
 

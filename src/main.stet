@@ -15,7 +15,8 @@ data Options is cli.Cli {
 
 fn run_turn_clock() {
   while tasks.sleep(1s) is :woke {
-    shared_state.change(SharedHall, (state, tx) => state.tick(edit tx))
+    seed = talk.fresh_seed()
+    shared_state.change(SharedHall, (state, tx) => state.tick(edit tx, seed))
   }
 }
 

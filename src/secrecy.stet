@@ -75,12 +75,12 @@ pub fn seed_only_deals(loom: Loom, name: Str, seed: u64) -> ProofOnly<Bool> {
   proof_only(identical(commanded, started) and said == expected)
 }
 
-pub fn tick_keeps_secret(edit twins: Twins) -> ProofOnly<Bool> {
+pub fn tick_keeps_secret(edit twins: Twins, seed: u64) -> ProofOnly<Bool> {
   proved require twins.are_mid_panel()
   claim result
 
-  a_said = twins.a.tick()
-  b_said = twins.b.tick()
+  a_said = twins.a.tick(seed)
+  b_said = twins.b.tick(seed)
   proof_only(twins.kept_secret(a_said, b_said))
 }
 

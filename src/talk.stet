@@ -31,6 +31,9 @@ fn has_output(guest: Guest) -> Bool {
   shared_state.read(SharedHall, state => state.has_output(guest.name))
 }
 
+// Each command and each second gets its own, since either may deal a panel.
+pub fn fresh_seed() -> u64 { Random.bytes(8).load_le64(0) }
+
 pub fn handle_connection(edit connection: listener.Connection) {
   var allowance = Bucket.full(pace, Clock.monotonic())
   guest = admit(edit connection, edit allowance) else return
@@ -54,7 +57,7 @@ pub fn handle_connection(edit connection: listener.Connection) {
     typed = line.utf8_lossy().trim().lower_ascii()
     if typed.is_empty() { continue }
     if typed == "quit" { return connection.send("Goodbye.\n") }
-    seed = Random.bytes(8).load_le64(0)
+    seed = fresh_seed()
     shared_state.change(SharedHall, (state, tx) => state.respond(edit tx, guest.name, typed, seed))
   }
 }
