@@ -7,8 +7,9 @@ import ./protocol { Command }
 pub const max_outbox_size = 64 << 10  // A client that falls further behind is disconnected.
 const output_added = tasks.Notify.new()
 
-// Once this many bytes have gone to everyone in a second, `join` and `start` wait for a later one.
-// All other news follows from those two, so a flood is slowed without delaying anyone's move.
+// Once this many bytes have gone to everyone in a second, `join`, `start` and `match` wait for a
+// later one. All other news follows from those, so a flood is slowed without delaying anyone's
+// move.
 const news_per_second = 8 << 10
 
 // If `is_last` is set, the connection ends once the text has been sent.
@@ -71,7 +72,7 @@ pub fn Hall.respond(edit self, edit tx: Tx, name: Str, line: Str, seed: u64) {
   command = protocol.parse_command(line)
     else return @tell(edit tx, name, "That isn't a command. Type help.")
   request = Request { name, command, seed }
-  if command is :join | :start and @news_size >= news_per_second {
+  if command is :join | :start | :start_match(_) and @news_size >= news_per_second {
     @held.edit_value(requests => requests.push(request))
   } else {
     @run(edit tx, request)

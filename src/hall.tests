@@ -24,6 +24,29 @@ test "each weaver's name stays taken until the panel is finished" {
   expect hall.enter(edit tx, absent)
 }
 
+test "a weaver who has gone is told nothing, and their name is taken until the match ends" {
+  var tx = Tx.for_test(), hall = Hall {}
+  for name in names {
+    expect hall.enter(edit tx, name)
+    hall.respond(edit tx, name, "join", seed)
+  }
+
+  hall.respond(edit tx, "ann", "match", seed)
+  hall.exit(edit tx, "cy")
+  for _ in 0..3 {
+    for name in names[..2] { hall.respond(edit tx, name, "join", seed) }
+    for _ in 0..30 {
+      expect not hall.enter(edit tx, "cy")
+      hall.tick(edit tx, seed)
+    }
+
+    for name in names[..2] { hall.respond(edit tx, name, "leave", seed) }
+  }
+
+  expect hall.take_outbox("ann").text.contains("Match after 3 of 3 panels")
+  expect hall.enter(edit tx, "cy")
+}
+
 test "a watcher's name is free as soon as they've gone, even if they were in line" {
   var tx = Tx.for_test(), hall = hall_with_panel(edit tx)
   hall.respond(edit tx, "di", "join", seed)
@@ -59,7 +82,7 @@ test "a client that falls too far behind is cut off" {
 
 // ## Floods
 
-type Act = join | leave | start | move | reconnect
+type Act = join | leave | start | start_match | move | reconnect
 type CrowdSize = Int where 1 <= it <= 30
 type Rounds = Int where 1 <= it <= 30
 
@@ -81,6 +104,7 @@ fn Hall.pester(edit self, edit tx: Tx, name: Str, act: Act) {
         for verb in ["take", "weave"] { @respond(edit tx, name, "{verb} {card}", seed) }
       }
     }
+    :start_match => @respond(edit tx, name, "match", seed)
     else => @respond(edit tx, name, act.name, seed)
   }
 }
@@ -127,14 +151,14 @@ test "when a full hall joins at once, all are in line within four seconds, in or
   expect text.contains("ann is number 500 in line")
 }
 
-test "a flood delays no command but join and start" {
+test "a flood delays no command but join, start and match" {
   var tx = Tx.for_test(), hall = hall_with_panel(edit tx)
   hall.fill(edit tx, "join")
   _ = hall.take_outbox("ann")
   card = panel.deal(seed).market[0]
-  line = each("join", "start", "take {card}", "try {card}", "leave", "look", "who", "help")
+  line = each("join", "start", "match", "take {card}", "try {card}", "leave", "look", "who", "help")
   hall.respond(edit tx, "ann", line, seed)
-  expect hall.has_output("ann") == (line != "join" and line != "start")
+  expect hall.has_output("ann") == (line is not "join" | "start" | "match")
   expect hall.is_holding("ann") != hall.has_output("ann")
 }
 
@@ -181,7 +205,8 @@ type Event = act(Pest, Act) | silence(Seconds) | busy_second
 test "whoever goes, and whenever, nothing is left waiting for them" (events: List<Event>) {
   var hall = Hall {}, tx = Tx.for_test()
   for pest in 0..each(1, 2, 4) { hall.pester(edit tx, pest_name(pest), :join) }
-  for event in [Event.act(0, :start)] + events + [:silence(1)] + List.filled(3, :silence(120)) {
+  opening = Event.act(0, each(:start, :start_match))
+  for event in [opening] + events + [:silence(1)] + List.filled(3, :silence(120)) {
     match event {
       :act(pest, act) => hall.pester(edit tx, pest_name(pest), act)
       :silence(seconds) => {
@@ -189,6 +214,11 @@ test "whoever goes, and whenever, nothing is left waiting for them" (events: Lis
       }
       :busy_second => hall.news_size = news_per_second
     }
+  }
+
+  // A match may also have a break before those timeouts are over, and one after them.
+  if ([opening] + events).any(event => event is :act(_, :start_match)) {
+    for _ in 0..2 * 30 { hall.tick(edit tx, seed) }
   }
 
   for pest in 0..4 {

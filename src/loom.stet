@@ -111,6 +111,7 @@ pub fn Loom.run(edit self, name: Str, command: Command, seed: u64) -> List<Notic
     :join => @join(name)
     :leave => @leave(name)
     :start => @start(name, panel.deal(seed))
+    :start_match(rounds) => @start_match(name, rounds, panel.deal(seed))
     :draft(card) => @move("{name} takes {card}.", game => game.draft(name, card))
     :weave(card) => @move("{name} weaves {card}.", game => game.weave(name, card))
     :preview(card) => [:only(name, @preview(name, card))]

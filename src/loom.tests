@@ -435,7 +435,7 @@ test "whatever happens, a refusal changes nothing and the loom comes free in tim
   seed: u64,
 ) {
   var loom = lined_up(names)
-  _ = loom.run("ann", :start, seed)
+  _ = loom.run("ann", each(:start, :start_match(3)), seed)
   for event in events {
     before = copy loom
     if event is :typed(player, command) {
@@ -445,8 +445,10 @@ test "whatever happens, a refusal changes nothing and the loom comes free in tim
     }
   }
 
-  for _ in 0..3 * 120 { _ = loom.tick(7) }
-  expect not loom.is_busy()
+  // Three weavers run out of time, and a match may have a break partway and another at the end.
+  breaks = if loom.current_match is none { 0 } else { 2 }
+  for _ in 0..3 * 120 + breaks * 30 { _ = loom.tick(7) }
+  expect not loom.is_busy() and loom.current_match is none
 }
 
 // The line and the clock as NOTES.md describes them, with no cards.

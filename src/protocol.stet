@@ -1,4 +1,5 @@
 // What a client may type.
+import ./matches { Rounds }
 
 pub const max_name_size = 12
 
@@ -23,6 +24,7 @@ pub type Command =
   | join
   | leave
   | start
+  | start_match(Rounds)
   | draft(Text)
   | weave(Text)
   | preview(Text)
@@ -35,6 +37,9 @@ pub fn parse_command(line: Str) -> Command? {
     ["join"] => :join
     ["leave"] => :leave
     ["start"] => :start
+    ["match"] | ["match", "1"] => :start_match(1)
+    ["match", "2"] => :start_match(2)
+    ["match", "3"] => :start_match(3)
     ["take", card] => :draft(card)
     ["weave", card] => :weave(card)
     ["try", card] => :preview(card)
@@ -48,6 +53,13 @@ pub fn parse_command(line: Str) -> Command? {
 expect parse_command(" take  135") == :draft("135")
 expect parse_command("weave") is none
 
+test "a match has one, two or three rounds" {
+  expect parse_command("match") == :start_match(1)
+  rounds = each(1, 2, 3)
+  expect parse_command("match {rounds}") == :start_match(rounds)
+  expect parse_command("match {each("0", "4", "two", "-1", "+1", "01", "1 1")}") is none
+}
+
 pub const help = """
   Up to three weavers draft six lifting cards, and then weave them in turns, one row each.
   Card 135 lifts the threads on shafts 1, 3 and 5. A lifted thread (#) lies over the row.
@@ -55,8 +67,12 @@ pub const help = """
   A thread that stays on one side snags at each crossing past the third, along a row or
   down the cloth. Each snag costs the weaver of that row 1 point.
   If any threads can be lifted clean off the finished cloth, no motif scores.
+  In each round of a match, two or three weavers play a panel in each seat. The most points
+  over all its panels win. A break between panels lasts 30 seconds, and if only one weaver
+  is in line when it runs out, they win by default.
     join, leave   get in line for the loom, or out of it
-    start         begin a panel for the first three in line
+    start         begin a panel for the first three in line, or a match's next panel
+    match N       begin a match of 1, 2 or 3 rounds, or just 1 if others are waiting
     take CARD     draft a card
     weave CARD    weave a row with a card from your hand
     try CARD      see in private what a card would do as the next row
