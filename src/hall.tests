@@ -187,8 +187,11 @@ test "a full hall's busiest second doesn't cut off a reader" {
     for act in [Act.leave, :join] { hall.pester(edit tx, pest_name(pest), act) }
   }
 
+  opening: Act = each(:start, :start_match)
   for _ in 0..50 {
-    hall.pester(edit tx, pest_name(100), :start)
+    is_break = hall.outboxes.at("ann").text.ends_with("when a weaver types start.\n")
+    if is_break { hall.pester(edit tx, pest_name(0), :start) }
+    hall.pester(edit tx, pest_name(100), opening)
     for pest in 0..20 { hall.pester(edit tx, pest_name(pest), :move) }
   }
 

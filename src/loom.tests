@@ -367,6 +367,7 @@ type Event =
   | typed(Player, Command)
   | reach(Player, Pick)
   | good_move
+  | whole_panel
   | hang_up(Player)
   | silence(Seconds)
 
@@ -384,35 +385,77 @@ fn Loom.undergo(edit self, event: Event, seed: u64) -> List<Notice> {
       @answer(name, if is_drafting { :draft(card) } else { :weave(card) }, seed)
     }
     :good_move => if @is_busy() { @play_first_card() } else { [] }
+    :whole_panel => List.filled_by(12, _ => @undergo(:good_move, seed)).flat_map(notices => notices)
     :hang_up(player) => @disconnect(players[player])
     :silence(seconds) => List.filled_by(seconds, _ => @tick(seed)).flat_map(notices => notices)
   }
 }
 
+type Opening = plain | first_of_match | after_break
+
+fn Loom.open(edit self, opening: Opening, dealt: panel.Deal) -> List<Notice> {
+  match opening {
+    :plain => @start("ann", dealt)
+    :first_of_match => @start_match("ann", 1, dealt)
+    :after_break => {
+      _ = @start_match("ann", 1, panel.deal(0))
+      _ = @finish_panel()
+      _ = @leave("bob")  // The loom makes the first move.
+      @end_break(dealt)
+    }
+  }
+}
+
 // Returns all that anyone but the weaver in `seat` is told before the verdict. After the events,
 // the remaining weavers run out of time.
-fn told_to_others(seat: Size, motif: Motif, events: [Event], seed: u64) -> List<Notice> {
+fn told_to_others(
+  opening: Opening,
+  seat: Size,
+  motif: Motif,
+  events: [Event],
+  seed: u64,
+) -> List<Notice> {
   var loom = lined_up(names), dealt = panel.deal(seed)
   dealt.motifs[seat] = motif
-  var notices = loom.start("ann", dealt)
+  var notices = loom.open(opening, dealt)
+  owner = copy (loom.latest else panic("no panel")).weavers[seat].name
   for event in events + List.filled(3, Event.silence(120)) {
     for name in players {
-      for command in [Command.look, :who, :help, :start, :preview(dealt.market[8])] {
+      for command in [
+        Command.look,
+        :who,
+        :help,
+        :start,
+        :start_match(1),
+        :preview(dealt.market[8]),
+      ] {
         notices.append(loom.answer(name, command, seed))
       }
     }
 
-    notices.append(loom.undergo(event, seed))
+    // A silence stops at the verdict, or it could run on through a break.
+    steps = if event is :silence(seconds) {
+      List.filled(seconds, Event.silence(1))
+    } else {
+      [event]
+    }
+
+    for step in steps {
+      if loom.is_busy() { notices.append(loom.undergo(step, seed)) }
+    }
+
     if not loom.is_busy() { break }
   }
 
   expect notices.pop() is some(:everyone(verdict)) and verdict.contains("The panel is cut")
-  notices.filter(notice => not (notice is :only(name, _) and name == names[seat]))
+  notices.filter(notice => not (notice is :only(name, _) and name == owner))
 }
 
 fn expect_secrets_kept(motif: Motif, events: [Event], seed: u64) {
   seat = each(0, 1, 2)
-  expect told_to_others(seat, motif, events, seed) == told_to_others(seat, :stairs, events, seed)
+  opening = each(Opening.all)
+  expect told_to_others(opening, seat, motif, events, seed)
+    == told_to_others(opening, seat, :stairs, events, seed)
 }
 
 test "what others are told doesn't depend on my motif" (seed: u64, motif: Motif) {
@@ -451,29 +494,85 @@ test "whatever happens, a refusal changes nothing and the loom comes free in tim
   expect not loom.is_busy() and loom.current_match is none
 }
 
-// The line and the clock as NOTES.md describes them, with no cards.
+test "whatever happens, the standings are the sums of the verdicts' scores" (
+  events: List<Event>,
+  seed: u64,
+) {
+  var loom = lined_up(names[..each(2, 3)]), sums = Map<Text, Int>()
+  playing_out = List.filled(3, [Event.whole_panel, :silence(30)]).flat_map(pair => pair)
+  for at, event in [Event.typed(0, :start_match(1))] + events + playing_out {
+    for line in announced(loom.undergo(event, seed +% u64(at))) {
+      if line.starts_with("A match of ") { sums.clear() }
+      if line.words().list() is [name, "scores", points, ..] {
+        sums.get_or_insert(name, 0) += points.trim_suffix(":").to_int() else panic("no score")
+      }
+
+      if line.starts_with("Match after ") {
+        shown = (line.cut_text(": ").1 else panic("no standings")).trim_suffix(".")
+        expect Set.of(shown.split_text(", ").map(entry => "{entry}"))
+          == Set.of(sums.map((name, sum) => "{name} {sum}"))
+      }
+    }
+  }
+}
+
+// The line, the clock and matches as NOTES.md describes them, with no cards.
 type Model {
   line: List<Text> = [],
   seats: List<Text> = [],
   turns: List<Text> = [],
   waited: Int = 0,
+  panels_left: Int = 0,  // This is 0 unless there's a match.
 }
 
 fn Model.mover(self) -> Text { @turns.first() else "nobody" }
 
+fn Model.present(self) -> List<Text> { @line.filter(name => @seats.has(name)) }
+
 fn Model.start(edit self, name: Str) {
   if not @turns.is_empty() or not @line.has(name) { return }
-  @seats = @line.first_items(3)
+  if @panels_left > 0 {
+    if @seats.has(name) and @present().size >= 2 { @end_break() }
+  } else {
+    @seats = @line.first_items(3)
+    @begin_panel()
+  }
+}
+
+fn Model.start_match(edit self, name: Str, rounds: Int) {
+  if @panels_left > 0 or not @turns.is_empty() or not @line.has(name) { return }
+  if @line.size == 1 or (rounds > 1 and @line.size > 3) { return }
+  @start(name)
+  @panels_left = rounds * @seats.size
+}
+
+fn Model.end_break(edit self) {
+  if @present().size < 2 { return @end_match() }
+  @seats = @seats[1..] + @seats[..1]
+  @begin_panel()
+}
+
+fn Model.end_match(edit self) {
+  @panels_left = 0
+  @line = @line.filter(name => not @seats.has(name)) + @present()
+}
+
+fn Model.begin_panel(edit self) {
   order = ["000000000000", "011001010101", "012210012012"][@seats.size - 1]
   @turns = order.bytes.map(digit => @seats[digit - '0'])
   @waited = 0
+  if not @line.has(@mover()) { @end_turn() }
 }
 
 fn Model.end_turn(edit self) {
   @waited = 0
   _ = @turns.remove(0)
   while not @turns.is_empty() and not @line.has(@turns[0]) { _ = @turns.remove(0) }
-  if @turns.is_empty() and @line.has(@seats[0]) {
+  if not @turns.is_empty() { return }
+  if @panels_left > 0 {
+    @panels_left -= 1
+    if @panels_left == 0 { @end_match() }
+  } else if @line.has(@seats[0]) {
     @line = @line.filter(name => name != @seats[0]) + [@seats[0]]
   }
 }
@@ -488,13 +587,15 @@ type Step =
   | leave(Player)
   | hang_up(Player)
   | start(Player)
+  | start_match(Player, Rounds)
   | good_move
+  | whole_panel
   | silence(Seconds)
 
 test "the line and the turns agree with a plain model" (steps: List<Step>, seed: u64) {
-  lined = players[..each(1, 2, 4)]
+  lined = players[..each(1, 2, 3, 4)]
   var loom = lined_up(lined), model = Model { line: lined }
-  for step in [Step.start(0)] + steps {
+  for step in [each(Step.start(0), :start_match(0, 1), :start_match(0, 2))] + steps {
     event: Event = match step {
       :join(player) => {
         _ = model.line.push_unique(players[player])
@@ -512,6 +613,14 @@ test "the line and the turns agree with a plain model" (steps: List<Step>, seed:
         model.start(players[player])
         :typed(player, :start)
       }
+      :start_match(player, rounds) => {
+        model.start_match(players[player], rounds)
+        :typed(player, :start_match(rounds))
+      }
+      :whole_panel => {
+        while not model.turns.is_empty() { model.end_turn() }
+        :whole_panel
+      }
       :good_move => {
         if not model.turns.is_empty() { model.end_turn() }
         :good_move
@@ -520,6 +629,9 @@ test "the line and the turns agree with a plain model" (steps: List<Step>, seed:
         for _ in 0..seconds {
           model.waited += 1
           if model.waited == 120 and not model.turns.is_empty() { model.drop(model.mover()) }
+          if model.waited == 30 and model.turns.is_empty() and model.panels_left > 0 {
+            model.end_break()
+          }
         }
 
         :silence(seconds)
@@ -528,7 +640,9 @@ test "the line and the turns agree with a plain model" (steps: List<Step>, seed:
 
     _ = loom.undergo(event, seed)
     expect loom.line == model.line and loom.is_busy() == not model.turns.is_empty()
+    expect loom.who().contains("Match after") == (model.panels_left > 0)
     if loom.is_busy() {
+      expect loom.latest is some(game) and game.weavers.map(weaver => weaver.name) == model.seats
       expect loom.view_for("di").contains("It's {model.mover()}'s turn")
     }
   }

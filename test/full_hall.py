@@ -1,5 +1,6 @@
 #!/usr/bin/env python3
-"""Fills the built server with 500 clients, and checks the verdict of each panel that three of them weave."""
+"""Fills the built server with 500 clients, and checks the verdict of each panel that three of them weave,
+and the standings of a match."""
 import itertools
 import os
 import re
@@ -61,11 +62,11 @@ def check_verdict(text):
     return holds
 
 
-def play_panel(clients):
-    clients["p0"].send("start")
+def play_panel(clients, starter="p0", command="start"):
+    clients[starter].send(command)
     while True:
         for client in clients.values():
-            text = client.read_through("It's ", "Type start for")
+            text = client.read_through("It's ", "Type start for", "The next panel")
         turn = re.search(r"It's (\w+)'s turn: (\w+)", text)
         if not turn:
             return text
@@ -73,6 +74,23 @@ def play_panel(clients):
         holder = "" if verb == "take" else f"  {name}"
         card = re.search(rf"^ +(\d+)  [#. ]{{23}}{holder}$", text, re.M)[1]
         clients[name].send(f"{verb} {card}")
+
+
+def play_match(clients, rounds):
+    """Plays a match of three weavers, and adds up its standings again."""
+    points, starter, command = {}, "p0", f"match {rounds}"
+    for number in range(1, 3 * rounds + 1):
+        text = play_panel(clients, starter, command)
+        check_verdict(text)
+        for name, score in re.findall(r"(\w+) scores (-?\d+):", text):
+            points[name] = points.get(name, 0) + int(score)
+        order = sorted(points, key=lambda name: -points[name])
+        standings = ", ".join(f"{name} {points[name]}" for name in order)
+        assert f"\nMatch after {number} of {3 * rounds} panels: {standings}.\n" in text, text
+        starter, command = order[0], "start"
+
+    winners = [name for name in order if points[name] == points[order[0]]]
+    assert f"\n{' and '.join(winners)} {'share' if winners[1:] else 'wins'} the match.\n" in text, text
 
 
 server = subprocess.Popen([os.environ["PROGRAM"], "--listen", f"127.0.0.1:{PORT}"], stdout=subprocess.PIPE)
@@ -90,6 +108,15 @@ try:
         clients["p0"].read_through("p")
 
     print(sum(check_verdict(play_panel(clients)) for _ in range(15)), "of 15 panels held")
+    play_match(clients, 1)
+
+    # The longest match needs a line of three, and the rest of the hall watches.
+    for name in list(clients)[3:]:
+        clients[name].send("leave")
+    for _ in range(497):
+        clients["p0"].read_through("p")
+    play_match(clients, 3)
+
     server.terminate()
     assert server.wait(10) == 0
 finally:
