@@ -6,7 +6,7 @@ import ./matches { Match, Rounds }
 import ./motifs { Motif }
 import ./panel { IllegalMove, Panel }
 import ./protocol { Command }
-import ./score
+import ./score { points_for }
 import ./views
 
 const turn_seconds = 120
@@ -45,15 +45,32 @@ pub type Loom {
     if @moves_left() == old @moves_left() {
       @seconds_left <= old @seconds_left
     } else {
-      @seconds_left == 120
+      @seconds_left == if @is_in_break() { 30 } else { 120 }
     }
   }
   claim every pub method {
     if old @moves_left() > 0 { @longest_wait() <= old @longest_wait() }
   }
+  // A panel never begins with a move for someone who is in line.
+  claim every pub method {
+    if old @moves_left() == 0 and @latest != old @latest { @has_just_begun() }
+  }
+  claim if @current_match is some(current) {
+    has_no_repeats(current.weavers) and current.panels_finished < current.panel_count
+  }
+  // **A match's seats go round,** which `matches.seats_are_shared` shows to be fair.
+  claim if @current_match is some(current) and @latest is some(game) and game.moves_made() < 12 {
+    current.has_seating(game.weavers.map(weaver => weaver.name))
+  }
+  // **A panel's scores are added to the match points once,** and nothing else changes them.
+  claim every pub method { @has_match_after(old self) }
+  // **Nobody can put off the end of a match.**
+  claim every pub method {
+    if old @current_match is not none { @longest_match_wait() <= old @longest_match_wait() }
+  }
 
 pub fn Loom.new() -> Loom {
-  claim result.moves_left() == 0 and result.totals.is_empty()
+  claim result.moves_left() == 0 and result.totals.is_empty() and result.current_match is none
 
   Loom {}
 }
@@ -74,7 +91,10 @@ pub fn Loom.run(edit self, name: Str, command: Command, seed: u64) -> List<Notic
   claim if @moves_left() == old @moves_left() { @seconds_left == old @seconds_left }
 
   // **Only the mover can change a panel,** and nobody's cards are played while they're in line.
-  claim if command is not :start and not old @is_mover(name) { @latest == old @latest }
+  claim if command is not :start | :start_match(_) and not old @is_mover(name) {
+    @latest == old @latest
+  }
+
   claim if old @moves_left() > 0 { @spares_others_in_line(old self, name) }
   claim if command is :look | :who | :help | :preview(_) { identical(self, old self) }
 
@@ -102,9 +122,23 @@ pub fn Loom.run(edit self, name: Str, command: Command, seed: u64) -> List<Notic
   }
 
   // Anyone in line may start a panel on a free loom, and it seats the first three.
-  claim if command is :start {
+  claim if command is :start and old @current_match is none {
     succeeds == (old @moves_left() == 0 and old @line.has(name))
       and if succeeds { @has_new_panel_for((old @line).first_items(3)) }
+  }
+
+  // Only `match` begins a match. It seats the first three, who get one round if others are waiting.
+  claim if command is :start_match(rounds) {
+    succeeds == old @may_start_match(name, rounds)
+      and if succeeds { @has_new_match_for((old @line).first_items(3), rounds) }
+  } else {
+    if old @current_match is none { @current_match is none }
+  }
+
+  // No command ends a break, except a weaver's `start` when another is in line too.
+  claim if old @is_in_break() { @current_match == old @current_match }
+  claim if command is :start and old @current_match is not none {
+    succeeds == old @may_cut_break_short(name) and if succeeds { @has_just_begun() }
   }
 
   match command {
@@ -129,21 +163,26 @@ pub fn Loom.tick(edit self, seed: u64) -> List<Notice> {
   // **Each second brings the end of the panel closer,** and it's never over 24 minutes away.
   claim if old @moves_left() > 0 { 0 <= @longest_wait() < old @longest_wait() <= 24 * 60 }
 
+  // **Each second brings the end of a match closer,** and there's no match once the wait is 0.
+  claim if old @current_match is not none { 0 <= @longest_match_wait() < old @longest_match_wait() }
+
   // It costs nobody their total, and only the mover their cards.
   claim every other, _ in old @totals { @totals.has(other) }
-  claim if old @latest is some(game) { @spares_others_in_line(old self, game.mover().name) }
+  claim if old @moves_left() > 0 and old @latest is some(game) {
+    @spares_others_in_line(old self, game.mover().name)
+  }
 
-  // A mover gets all of their time, and no more.
-  claim if old @moves_left() > 0 {
-    if old @seconds_left > 1 {
-      identical(self, Loom { ..old self, seconds_left: old @seconds_left - 1 })
-    } else {
-      @moves_left() < old @moves_left()
-        and old @latest is some(game)
-        and @has_dropped(old self, game.mover().name)
-    }
-  } else {
+  // A mover gets all of their time, and no more, and so does a break.
+  claim if old @moves_left() == 0 and old @current_match is none {
     identical(self, old self)
+  } else if old @seconds_left > 1 {
+    identical(self, Loom { ..old self, seconds_left: old @seconds_left - 1 })
+  } else if old @moves_left() > 0 {
+    @moves_left() < old @moves_left()
+      and old @latest is some(game)
+      and @has_dropped(old self, game.mover().name)
+  } else {
+    @has_ended_break(old self)
   }
 
   if not @is_busy() { return @count_down_break(seed) }
@@ -182,6 +221,10 @@ pub fn Loom.disconnect(edit self, name: Str) -> List<Notice> {
   }
 
   claim @has_dropped(old self, name)
+  claim if old @moves_left() == 0 or old @current_match is none {
+    @current_match == old @current_match
+  }
+
   claim if not old @is_mover(name) {
     @latest == old @latest and @seconds_left == old @seconds_left
   }
@@ -225,23 +268,45 @@ fn Loom.who(self) -> Text {
 // ## The panel
 
 fn Loom.start(edit self, name: Str, dealt: panel.Deal) -> List<Notice> {
+  claim if fails { identical(self, old self) }
+  claim if succeeds {
+    @has_begun_panel(old self) and @current_match == old @current_match
+  }
+
+  claim if succeeds and @current_match is none { @has_new_panel_for((old @line).first_items(3)) }
+  claim if succeeds and @current_match is not none { @is_match_opening(dealt, result) }
+
   if @is_busy() { fail Refusal { reason: "A panel is already under way." } }
   if @current_match is not none { return @cut_break_short(name, dealt) }
   if not @line.has(name) { fail Refusal { reason: "Type join first." } }
-  @begin_panel(copy @line.first_items(panel.max_weavers), dealt)
+  notices = @begin_panel(copy @line.first_items(panel.max_weavers), dealt)
+  prove @latest is some(game) and game.weavers[0].name == @line[0]
+  notices
 }
 
 fn Loom.begin_panel(edit self, names: [Text], dealt: panel.Deal) -> List<Notice> {
+  proved require has_no_repeats(names) and any name in names { @line.has(name) }
+  proved require if @current_match is some(current) { current.has_seating(names) }
+  claim @has_begun_panel(old self) and @current_match == old @current_match
+  claim @latest is some(begun) and begun.weavers.map(weaver => weaver.name) == names
+  claim is_opening(names, dealt, self, result)
+
   game = Panel(names, dealt)
-  var notices: List<Notice> = [:everyone("A new panel for {names.join(", ")}.")]
-
-  // A match keeps the seat of a weaver who has disconnected, and there's nobody to tell.
-  for weaver in names {
-    if @totals.has(weaver) { notices.push(tell_motif(game, weaver)) }
-  }
-
+  prove game.weavers.map(weaver => weaver.name) == names
+  notices = introduce(game, still_connected(names, @totals))
   @latest = game
   notices + @next_turn()
+}
+
+// A match keeps the seat of a weaver who has disconnected, and they mustn't be sent anything.
+fn still_connected(weavers: [Text], totals: Map<Text, Int>) -> List<Text> {
+  weavers.filter(name => totals.has(name))
+}
+
+fn introduce(game: Panel, listeners: [Text]) -> List<Notice> {
+  names = game.weavers.map(weaver => weaver.name)
+  notices: List<Notice> = [:everyone("A new panel for {names.join(", ")}.")]
+  notices + listeners.map(name => tell_motif(game, name))
 }
 
 fn Loom.move(edit self, news: Str, apply: fn(edit Panel) fails IllegalMove) -> List<Notice> {
@@ -275,6 +340,8 @@ fn play_for_absent(edit game: Panel, line: [Text]) -> List<Notice> {
     game.moves_made() > old game.moves_made()
   }
 
+  claim if old game.moves_made() == 0 { awaits_line(game, line) }
+
   var notices = List<Notice>()
   while game.phase() is not :finished and not line.has(game.mover().name) {
     decreases 12 - game.moves_made()
@@ -286,6 +353,7 @@ fn play_for_absent(edit game: Panel, line: [Text]) -> List<Notice> {
 
     invariant game.continues(old game)
     invariant spares_line(old game, game, line)
+    invariant if old game.moves_made() == 0 { awaits_line(game, line) }
     invariant if old game.moves_made() == 12 or line.has(old game.mover().name) { game == old game }
     invariant game == old game or game.moves_made() > old game.moves_made()
 
@@ -297,7 +365,15 @@ fn play_for_absent(edit game: Panel, line: [Text]) -> List<Notice> {
 
 fn Loom.next_turn(edit self) -> List<Notice> {
   claim every name: Text { @line.has(name) == (old @line).has(name) }
-  claim @continues(old self) and @seconds_left == 120 and @waits_only_for_line()
+  claim @continues(old self) and @waits_only_for_line()
+  claim @seconds_left == if @is_in_break() { 30 } else { 120 }
+  claim if old @moves_left() == 12 { @latest is some(game) and awaits_line(game, old @line) }
+  claim if @moves_left() > 0 {
+    @current_match == old @current_match
+  } else {
+    @has_recorded_panel(old self)
+  }
+
   claim old @latest is some(before)
     and @latest is some(after)
     and spares_line(before, after, old @line)
@@ -317,8 +393,7 @@ fn Loom.next_turn(edit self) -> List<Notice> {
 
   add_points(edit @totals, game)
   verdict = views.verdict(game)
-  if edit @current_match is some(current) {
-    current.record(game)
+  if @current_match is not none {
     return notices + [:everyone("{verdict}\n{@close_match_panel()}")]
   }
 
@@ -404,6 +479,18 @@ fn Loom.preview(self, name: Str, card: Str) -> Text {
 // ## The match
 
 fn Loom.start_match(edit self, name: Str, rounds: Rounds, dealt: panel.Deal) -> List<Notice> {
+  claim succeeds == old @may_start_match(name, rounds)
+  claim if fails { identical(self, old self) }
+  claim if old @current_match is not none {
+    fails Refusal { reason: "A match is already under way." }
+  } else if old @moves_left() > 0 {
+    fails Refusal { reason: "A panel is already under way." }
+  }
+
+  claim if succeeds {
+    @has_begun_panel(old self) and @has_new_match_for((old @line).first_items(3), rounds)
+  }
+
   if @current_match is not none { fail Refusal { reason: "A match is already under way." } }
   if @is_busy() { fail Refusal { reason: "A panel is already under way." } }
   if not @line.has(name) { fail Refusal { reason: "Type join first." } }
@@ -420,20 +507,34 @@ fn Loom.start_match(edit self, name: Str, rounds: Rounds, dealt: panel.Deal) -> 
 }
 
 fn Loom.begin_match_panel(edit self, dealt: panel.Deal) -> List<Notice> {
+  proved require @has_two_weavers_in_line()
+  claim @has_begun_panel(old self) and @current_match == old @current_match
+  claim @is_match_opening(dealt, result)
+
   current = @current_match else panic("a match is under way")
-  news = "Panel {current.panels_finished + 1} of {current.panel_count}."
-  notices: List<Notice> = [:everyone(news)]
+  notices: List<Notice> = [:everyone(views.panel_number(current))]
   notices + @begin_panel(current.seating(), dealt)
 }
 
-// Begins a break or ends the match, and returns the lines that follow the verdict.
+// Records the panel, and begins a break or ends the match. Returns the lines after the verdict.
 fn Loom.close_match_panel(edit self) -> Text {
-  current = @current_match else panic("a match is under way")
+  proved require @moves_left() == 0
+  claim @has_recorded_panel(old self) and @has_same_line_members(old self)
+  claim @latest == old @latest and identical(@totals, old @totals)
+  claim @seconds_left == if @current_match is none { old @seconds_left } else { 30 }
+
+  // The last panel counts too, though the loom keeps no record of it.
+  claim before views.match_standings(shown) { old @is_followed_by(shown) }
+  claim before views.match_result(shown) { old @is_followed_by(shown) }
+
+  var current = copy @current_match else panic("a match is under way")
+  current.record(@latest else panic("a panel has just been finished"))
   standings = views.match_standings(current)
   if current.is_played_out() {
     return "{standings}\n{@end_match(views.match_result(current))}"
   }
 
+  @current_match = current
   @seconds_left = break_seconds
   "{standings}\nThe next panel begins in {break_seconds} seconds, or when a weaver types start."
 }
@@ -454,6 +555,14 @@ fn Loom.count_down_break(edit self, seed: u64) -> List<Notice> {
 }
 
 fn Loom.end_break(edit self, dealt: panel.Deal) -> List<Notice> {
+  claim if @current_match is not none { @is_match_opening(dealt, result) }
+  claim @has_ended_break(old self) and identical(@totals, old @totals)
+  claim if @current_match is none {
+    @seconds_left == old @seconds_left
+  } else {
+    @has_begun_panel(old self)
+  }
+
   current = @current_match else panic("a break is part of a match")
   match @weavers_in_line(current) {
     [] => [:everyone(@end_match("The match is abandoned."))]
@@ -468,7 +577,16 @@ fn Loom.weavers_in_line(self, current: Match) -> List<Text> {
 }
 
 fn Loom.end_match(edit self, outcome: Str) -> Text {
+  claim identical(self, Loom { ..old self, current_match: none, line: @line })
+  claim @has_same_line_members(old self)
+
   ended = @current_match.take() else panic("a match is under way")
-  for name in @weavers_in_line(ended) { send_to_back(edit @line, name) }
+  for name in @weavers_in_line(ended) {
+    invariant has_no_repeats(@line)
+      and every other: Text { @line.has(other) == (old @line).has(other) }
+
+    send_to_back(edit @line, name)
+  }
+
   "{outcome}\n{@standings()}\nType start for a panel, or match for a match."
 }

@@ -34,6 +34,15 @@ pub fn for_seat(game: Panel, seat: Size) -> Score {
   Score { motif, places, snag_count, points: earned - snag_count }
 }
 
+pub spec fn points_for(game: Panel, name: Str) -> Int {
+  opaque
+  if game.phase() is :finished and game.seat_of(name) is some(seat) {
+    for_seat(game, seat).points
+  } else {
+    0
+  }
+}
+
 spec fn snags_in_rows_of(game: Panel, seat: Int) -> Int {
   range_list(0, game.fabric.rows.size).sum(row => if row % game.weavers.size == seat {
     snags.count_in_row(game.fabric, row)

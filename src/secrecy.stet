@@ -1,8 +1,8 @@
 // Proves that nobody else learns a motif before the panel is finished. Nothing calls this code.
 //
-// Twins are two looms that differ only in `owner`'s motif. A start makes twins, and whatever then
-// happens to both, they stay twins and say the same to everyone else. So no series of commands,
-// seconds and disconnections tells them apart, until the one that finishes the panel.
+// Twins are two looms that differ only in `owner`'s motif. However a panel begins, it makes twins,
+// and whatever then happens to both, they stay twins and say the same to everyone else. So no
+// series of commands, seconds and disconnections tells them apart, until one finishes the panel.
 part of loom
 
 data Twins { a: Loom, b: Loom, owner: Text }
@@ -11,6 +11,7 @@ spec fn Twins.are_mid_panel(self) -> Bool {
   @a.moves_left() > 0
     and @a.line == @b.line
     and identical(@a.totals, @b.totals)
+    and @a.current_match == @b.current_match
     and @a.seconds_left == @b.seconds_left
     and @a.latest is some(a)
     and @b.latest is some(b)
@@ -37,35 +38,87 @@ spec fn Twins.kept_secret(self, a_said: [Notice], b_said: [Notice]) -> Bool {
     or (@are_mid_panel() and sound_alike(a_said, b_said, @owner))
 }
 
-pub fn start_keeps_secret(
-  loom: Loom,
-  name: Str,
-  dealt: panel.Deal,
-  seat: Size,
-  other_motif: Motif,
-) -> ProofOnly<Bool> fails nothing {
-  proved require seat < loom.line.size and seat < dealt.motifs.size
+// ## Beginning a panel
+
+// Two deals for the same loom, which differ only in the motif for `seat`.
+data Deals { a: panel.Deal, b: panel.Deal, seat: Size }
+
+spec fn Deals.are_twins(self) -> Bool {
+  @a.threading == @b.threading
+    and @a.market == @b.market
+    and @a.motifs.size == @b.motifs.size
+    and every other, motif in @a.motifs { other == @seat or motif == @b.motifs[other] }
+}
+
+// Who would sit where, if a panel began now.
+fn Loom.next_seating(self) -> List<Text> {
+  if @current_match is some(current) { current.seating() } else { @line.first_items(3) }
+}
+
+// The two looms are still the same, and the seat that's dealt differently is nobody else's.
+spec fn Twins.are_ready_for(self, deals: Deals, names: [Text]) -> Bool {
+  identical(@a, @b)
+    and deals.are_twins()
+    and (deals.seat >= names.size or names[deals.seat] == @owner)
+}
+
+pub fn start_keeps_secret(edit twins: Twins, name: Str, deals: Deals) -> ProofOnly<Bool>
+    fails nothing {
+  proved require twins.are_ready_for(deals, twins.a.next_seating())
   claim result
 
-  var twins = Twins { a: loom, b: loom, owner: loom.line[seat] }, other_deal = copy dealt
-  other_deal.motifs[seat] = other_motif
-  a_said = twins.a.start(name, dealt) catch a_refusal {
-    _ = twins.b.start(name, other_deal) catch b_refusal {
+  names = twins.a.next_seating()
+  spec skip = if twins.a.current_match is none { 0 } else { 1 }
+  a_said = twins.a.start(name, deals.a) catch a_refusal {
+    _ = twins.b.start(name, deals.b) catch b_refusal { return proof_only(a_refusal == b_refusal) }
+    return proof_only(false)
+  }
+
+  b_said = twins.b.start(name, deals.b) catch _ { return proof_only(false) }
+  proof opening_keeps_secret(twins, deals, names, a_said, b_said, skip)
+  proof_only(twins.are_mid_panel() and sound_alike(a_said, b_said, twins.owner))
+}
+
+pub fn start_match_keeps_secret(
+  edit twins: Twins,
+  name: Str,
+  rounds: Rounds,
+  deals: Deals,
+) -> ProofOnly<Bool> fails nothing {
+  proved require twins.are_ready_for(deals, twins.a.next_seating())
+  claim result
+
+  names = twins.a.next_seating()
+  a_said = twins.a.start_match(name, rounds, deals.a) catch a_refusal {
+    _ = twins.b.start_match(name, rounds, deals.b) catch b_refusal {
       return proof_only(a_refusal == b_refusal)
     }
 
     return proof_only(false)
   }
 
-  b_said = twins.b.start(name, other_deal) catch _ { return proof_only(false) }
-  prove twins.a.latest == Panel(loom.line.first_items(3), dealt)
-  prove twins.b.latest == Panel(loom.line.first_items(3), other_deal)
-  prove twins.are_mid_panel()
+  b_said = twins.b.start_match(name, rounds, deals.b) catch _ { return proof_only(false) }
+  proof opening_keeps_secret(twins, deals, names, a_said, b_said, 2)
   proof_only(twins.are_mid_panel() and sound_alike(a_said, b_said, twins.owner))
 }
 
-// The proof above begins with a deal. This one shows that the `start` command has no other use for
-// its seed, from which anyone could work out the motifs.
+pub fn end_of_break_keeps_secret(edit twins: Twins, deals: Deals) -> ProofOnly<Bool> {
+  proved require twins.a.is_in_break() and twins.are_ready_for(deals, twins.a.next_seating())
+  claim result
+
+  names = twins.a.next_seating()
+  a_said = twins.a.end_break(deals.a)
+  b_said = twins.b.end_break(deals.b)
+  if twins.a.current_match is none {
+    return proof_only(identical(twins.a, twins.b) and a_said == b_said)
+  }
+
+  proof opening_keeps_secret(twins, deals, names, a_said, b_said, 1)
+  proof_only(twins.are_mid_panel() and sound_alike(a_said, b_said, twins.owner))
+}
+
+// The proofs above begin with a deal. These show that `start`, `match` and a tick have no other use
+// for their seed, from which anyone could work out the motifs.
 pub fn seed_only_deals(loom: Loom, name: Str, seed: u64) -> ProofOnly<Bool> {
   claim result
 
@@ -74,6 +127,30 @@ pub fn seed_only_deals(loom: Loom, name: Str, seed: u64) -> ProofOnly<Bool> {
   expected = started.start(name, panel.deal(seed)) catch refusal { [:only(name, refusal.reason)] }
   proof_only(identical(commanded, started) and said == expected)
 }
+
+pub fn match_seed_only_deals(loom: Loom, name: Str, rounds: Rounds, seed: u64) -> ProofOnly<Bool> {
+  claim result
+
+  var commanded = copy loom, started = copy loom
+  said = reply_to(edit commanded, Typed { name, command: :start_match(rounds), seed })
+  expected = started.start_match(name, rounds, panel.deal(seed)) catch refusal {
+    [:only(name, refusal.reason)]
+  }
+
+  proof_only(identical(commanded, started) and said == expected)
+}
+
+pub fn tick_seed_only_deals(loom: Loom, seed: u64) -> ProofOnly<Bool> {
+  claim result
+
+  var ticked = copy loom, started = copy loom
+  said = ticked.tick(seed)
+  is_due = loom.current_match is not none and not loom.is_busy() and loom.seconds_left == 1
+  expected = if is_due { started.end_break(panel.deal(seed)) } else { started.tick(0) }
+  proof_only(identical(ticked, started) and said == expected)
+}
+
+// ## Time and disconnections
 
 pub fn tick_keeps_secret(edit twins: Twins, seed: u64) -> ProofOnly<Bool> {
   proved require twins.are_mid_panel()
@@ -115,7 +192,7 @@ fn Twins.hear(edit self, typed: Typed) -> ProofOnly<Bool> {
   proof_only(@kept_secret(a_said, b_said))
 }
 
-// One proof for every command takes too long, so they're in four groups.
+// One proof for every command takes too long, so they're in five groups.
 pub fn move_keeps_secret(edit twins: Twins, typed: Typed) -> ProofOnly<Bool> {
   proved require twins.are_mid_panel() and typed.command is :draft(_) | :weave(_)
   claim result
@@ -167,9 +244,21 @@ pub fn look_keeps_secret(edit twins: Twins, typed: Typed) -> ProofOnly<Bool> {
   twins.hear(typed)
 }
 
+pub fn match_keeps_secret(edit twins: Twins, typed: Typed) -> ProofOnly<Bool> {
+  proved require twins.are_mid_panel() and typed.command is :start_match(_)
+  claim result
+
+  spec before = twins
+  a_said = reply_to(edit twins.a, typed)
+  b_said = reply_to(edit twins.b, typed)
+  prove identical(twins, before)
+  prove a_said == b_said
+  proof_only(twins.kept_secret(a_said, b_said))
+}
+
 pub fn any_other_keeps_secret(edit twins: Twins, typed: Typed) -> ProofOnly<Bool> {
   proved require twins.are_mid_panel()
-    and typed.command is not :draft(_) | :weave(_) | :leave | :look
+    and typed.command is not :draft(_) | :weave(_) | :leave | :look | :start_match(_)
   claim result
 
   twins.hear(typed)
@@ -259,4 +348,77 @@ proof fn next_turn_keeps_secret(
     are_twin_panels(a_next, b_next, owner)
   claim are_twin_panels(a_next, b_next, owner) and a_next.moves_made() == b_next.moves_made()
   claim a_next.moves_made() == 12 or sound_alike(a_said, b_said, owner)
+}
+
+fn fresh_panel(names: [Text], dealt: panel.Deal) -> Panel? { Panel(names, dealt) }
+
+fn introduction(game: Panel, listeners: [Text]) -> List<Notice>? { introduce(game, listeners) }
+
+spec fn is_opening(names: [Text], dealt: panel.Deal, loom: Loom, said: [Notice]) -> Bool {
+  opaque
+  fresh_panel(names, dealt) is some(game)
+    and introduction(game, still_connected(names, loom.totals)) is some(intro)
+    and intro.is_prefix_of(said)
+    and loom.latest is some(after)
+    and is_next_turn(game, loom.line, after, said[intro.size..])
+}
+
+spec fn Loom.is_match_opening(self, dealt: panel.Deal, said: [Notice]) -> Bool {
+  @current_match is some(current)
+    and said.first() is some(:everyone(heading))
+    and heading == views.panel_number(current)
+    and is_opening(current.seating(), dealt, self, said[1..])
+}
+
+// The first `skip` notices are about the match, and the rest open the panel.
+proof fn opening_keeps_secret(
+  twins: Twins,
+  deals: Deals,
+  names: [Text],
+  a_said: [Notice],
+  b_said: [Notice],
+  skip: Size,
+) {
+  require deals.are_twins(), deals.seat >= names.size or names[deals.seat] == twins.owner
+  require twins.a.line == twins.b.line, identical(twins.a.totals, twins.b.totals)
+  require twins.a.moves_left() > 0, skip <= a_said.size, skip <= b_said.size
+  require every at in 0..skip { a_said[at] == b_said[at] }
+  require is_opening(names, deals.a, twins.a, a_said[skip..])
+  require is_opening(names, deals.b, twins.b, b_said[skip..])
+  claim twins.a.latest is some(a)
+    and twins.b.latest is some(b)
+    and are_twin_panels(a, b, twins.owner)
+  claim sound_alike(a_said, b_said, twins.owner)
+
+  if fresh_panel(names, deals.a) is some(a) and fresh_panel(names, deals.b) is some(b) {
+    prove are_twin_panels(a, b, twins.owner)
+    listeners = still_connected(names, twins.a.totals)
+    prove listeners == still_connected(names, twins.b.totals)
+    introduction_keeps_secret(a, b, listeners, twins.owner)
+    if introduction(a, listeners) is some(a_intro)
+        and introduction(b, listeners) is some(b_intro)
+        and twins.a.latest is some(a_next)
+        and twins.b.latest is some(b_next) {
+      (a_turn, b_turn) = (a_said[skip..][a_intro.size..], b_said[skip..][b_intro.size..])
+      next_turn_keeps_secret(a, a_next, a_turn, b, b_next, b_turn, twins.a.line, twins.owner)
+      prove sound_alike(a_turn, b_turn, twins.owner)
+      prove sound_alike(a_said[skip..], b_said[skip..], twins.owner)
+    }
+  }
+}
+
+proof fn introduction_keeps_secret(a: Panel, b: Panel, listeners: [Text], owner: Str) {
+  require are_twin_panels(a, b, owner)
+  claim if introduction(a, listeners) is some(a_said)
+      and introduction(b, listeners) is some(b_said) {
+    sound_alike(a_said, b_said, owner)
+  }
+
+  if introduction(a, listeners) is some(a_said) and introduction(b, listeners) is some(b_said) {
+    prove a_said.size == listeners.size + 1 and b_said.size == a_said.size
+    prove a_said[0] == b_said[0]
+    prove every at, name in listeners { a_said[at + 1] is :only(to, _) and to == name }
+    prove every at, name in listeners { b_said[at + 1] is :only(to, _) and to == name }
+    prove every at, name in listeners { name == owner or a_said[at + 1] == b_said[at + 1] }
+  }
 }

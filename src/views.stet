@@ -145,6 +145,10 @@ fn award(prize: Str, winners: [Text]) -> Text {
   "{winners.join(" and ")} {if winners.size == 1 { "wins" } else { "share" }} the {prize}."
 }
 
+pub fn panel_number(current: Match) -> Text {
+  "Panel {current.panels_finished + 1} of {current.panel_count}."
+}
+
 // The sort is stable, so ties stay in the first panel's seat order.
 pub fn match_standings(current: Match) -> Text {
   order = List.filled_by(current.weavers.size, at => at).sorted_by(at => -current.points[at])
