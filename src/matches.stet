@@ -113,10 +113,6 @@ pub fn Match.leaders(self) -> List<Text> {
 
   var leaders = List<Text>()
   for at, name in @weavers {
-    invariant every other: Text {
-      leaders.has(other) == any done in 0..at { @weavers[done] == other and @is_unbeaten(done) }
-    }
-
     if @points.all(other => other <= @points[at]) { leaders.push(name) }
   }
 

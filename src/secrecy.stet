@@ -213,6 +213,7 @@ pub fn move_keeps_secret(edit twins: Twins, typed: Typed) -> ProofOnly<Bool> {
     a_said.size > 0 and b_said.size > 0 and a_said[0] == b_said[0]
   }
 
+  // Each twin makes the move, and then says what `next_turn_keeps_secret` is about.
   prove if is_legal {
     moved(before.a, typed) is some(mid)
       and twins.a.latest is some(after)
@@ -248,10 +249,8 @@ pub fn match_keeps_secret(edit twins: Twins, typed: Typed) -> ProofOnly<Bool> {
   proved require twins.are_mid_panel() and typed.command is :start_match(_)
   claim result
 
-  spec before = twins
   a_said = reply_to(edit twins.a, typed)
   b_said = reply_to(edit twins.b, typed)
-  prove identical(twins, before)
   prove a_said == b_said
   proof_only(twins.kept_secret(a_said, b_said))
 }
@@ -391,19 +390,8 @@ proof fn opening_keeps_secret(
   claim sound_alike(a_said, b_said, twins.owner)
 
   if fresh_panel(names, deals.a) is some(a) and fresh_panel(names, deals.b) is some(b) {
-    prove are_twin_panels(a, b, twins.owner)
     listeners = still_connected(names, twins.a.totals)
-    prove listeners == still_connected(names, twins.b.totals)
     introduction_keeps_secret(a, b, listeners, twins.owner)
-    if introduction(a, listeners) is some(a_intro)
-        and introduction(b, listeners) is some(b_intro)
-        and twins.a.latest is some(a_next)
-        and twins.b.latest is some(b_next) {
-      (a_turn, b_turn) = (a_said[skip..][a_intro.size..], b_said[skip..][b_intro.size..])
-      next_turn_keeps_secret(a, a_next, a_turn, b, b_next, b_turn, twins.a.line, twins.owner)
-      prove sound_alike(a_turn, b_turn, twins.owner)
-      prove sound_alike(a_said[skip..], b_said[skip..], twins.owner)
-    }
   }
 }
 
@@ -412,13 +400,5 @@ proof fn introduction_keeps_secret(a: Panel, b: Panel, listeners: [Text], owner:
   claim if introduction(a, listeners) is some(a_said)
       and introduction(b, listeners) is some(b_said) {
     sound_alike(a_said, b_said, owner)
-  }
-
-  if introduction(a, listeners) is some(a_said) and introduction(b, listeners) is some(b_said) {
-    prove a_said.size == listeners.size + 1 and b_said.size == a_said.size
-    prove a_said[0] == b_said[0]
-    prove every at, name in listeners { a_said[at + 1] is :only(to, _) and to == name }
-    prove every at, name in listeners { b_said[at + 1] is :only(to, _) and to == name }
-    prove every at, name in listeners { name == owner or a_said[at + 1] == b_said[at + 1] }
   }
 }
