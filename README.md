@@ -4,7 +4,7 @@ A pattern game on one shared loom, played over TCP with any line-by-line client.
     stet build
     tmp/main --listen 127.0.0.1:7000
 
-Connect with `nc`, `telnet` or the like, and type a name, then `join`, and `start` once your friends have joined. You can also weave alone. `help` lists the commands.
+Connect with `nc`, `telnet` or the like, and type a name, then `join`, and `start` or `match` once your friends have joined. You can also weave a panel alone. `help` lists the commands.
 
 ## The game
 The first three players in line weave a panel, and everyone else watches. The loom has twelve lengthwise threads, A to L, which hang on six shafts. Card `135` lifts the threads on shafts 1, 3 and 5.
@@ -31,6 +31,14 @@ A thread that stays on one side *snags* at each crossing past the third, which c
 
 If you're behind, you may prefer a cloth that falls apart.
 
+## Matches
+One panel favors some seats, so `match` plays a round: one panel for each of the first three in line (or two), with the seats moving round by one each time. If nobody else is waiting, `match 2` or `match 3` plays more rounds. The most points over all its panels win.
+
+    Match after 1 of 3 panels: bob 12, ann 7, cy -2.
+    The next panel begins in 30 seconds, or when a weaver types start.
+
+Weavers keep their seats for the whole match, and the loom plays for any who are out of the line. If a break runs out with only one of them in line, that one wins by default, and with none the match is abandoned. Afterward, its weavers go to the back of the line.
+
 Nothing is saved, there are no accounts, and connections aren't encrypted.
 
 ## What's proved
@@ -45,15 +53,22 @@ The proofs cover the loom, which is given each command with its sender's name, a
 **Moves and the line**
 - Turns and phases come in the order that NOTES.md gives. A move is accepted exactly when it's that phase and that player's turn, and the card is on offer or in their hand. It plays that card, and leaves the other hands, the seats and the motifs alone.
 - A refused command changes nothing at the loom. The loom plays only for weavers who are out of the line.
-- A player enters the line, at the back, only by `join`, and drops out only by leaving, disconnecting or running out of time. A new panel seats the first three. That the line otherwise keeps its order, with the first weaver going to the back, is only tested.
+- A player enters the line, at the back, only by `join`, and drops out only by leaving, disconnecting or running out of time. A match, or a panel outside one, seats the first three. That the line otherwise keeps its order, with a panel's first weaver or a match's weavers going to the back, is only tested.
 
 **The clock**
 - A turn lasts 120 ticks, and only a move restarts the count, so a panel ends within 24 minutes' worth of ticks whatever anyone types. That a tick comes each second, and the warning, are only tested.
 - The loom never waits for a weaver who is out of the line, and always has a card to play for them.
 
+**Matches**
+- Someone in line can begin a match exactly when the loom is free and at least two are in line, with one round only if over three are. Which reason a refusal gives is only tested.
+- In a match that's played out, each weaver has each seat equally often.
+- Match points start at 0. Each of the match's panels adds its scores once, as it's finished, for absent weavers too, and nothing else changes them. The winners that are found after the last panel are exactly those with the most points. Printing the standings, their order, and naming a winner are only tested.
+- A break lasts 30 ticks, which nothing restarts. A weaver who is in line can cut it short exactly when another is in line too. When it runs out, the next panel begins if two weavers are in line, and otherwise the match ends. Whether that's by default or abandoned is only tested.
+- A match ends within 220 minutes' worth of ticks, whatever anyone types.
+
 **Secrets**
 - A panel gives out the motif that was dealt to a seat, and until it's finished, only for that weaver's name.
-- From the start of a panel until the step that finishes it, nothing that the loom addresses to anyone else depends on your motif. That covers every command and refusal, timeouts and disconnections, for every seat (src/secrecy.stet). It starts from the deal, whose random seed `start` uses for nothing else, and says nothing of timing. That the deal is random, and that each notice reaches only the connections that it's addressed to, are only tested. A panel's motifs differ, so a weaver does know that nobody else has theirs.
-- The hall refuses a name exactly when its holder is still there, or it belongs to a weaver of an unfinished panel. A holder is there from entering until their own exit, whatever else happens. That a connection exits as it ends is only tested.
+- From the start of a panel until the step that finishes it, nothing that the loom addresses to anyone else depends on your motif. That covers every command and refusal, timeouts and disconnections, for every seat, in a match or not (src/secrecy.stet). It starts from the deal, whose random seed `start`, `match` and a tick use for nothing else, and says nothing of timing. That each deal is fresh and random, that each notice reaches only the connections that it's addressed to, and that none is addressed to someone who has gone, are only tested. A panel's motifs differ, so a weaver does know that nobody else has theirs.
+- The hall refuses a name exactly when its holder is still there, or it belongs to a weaver of an unfinished panel or match. A holder is there from entering until their own exit, whatever else happens. That a connection exits as it ends is only tested.
 
 The rest is only tested: all printing, reading names and commands, a connection's limits and ending, the slowing of floods, players who act at once, and a full hall of 500 clients. That a deal has enough cards and motifs is checked as each panel starts.
