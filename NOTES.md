@@ -1,7 +1,8 @@
 # Notes
 
 ## Open questions
-- Should a break wait for a weaver's `join` that a flood is holding back? It doesn't, so in a flood a `join` typed in a break's last few seconds may come too late, and lose the match by default. Otherwise a flood could lengthen the 30 seconds.
+- May talk wait in a flood? The ticket doesn't say, but sending it all at once would break rule 8, so it waits its turn. With all 500 typing the longest line, a turn comes about every 17 seconds.
+- May a weaver's `say` be refused once 330 of their lines are waiting? It is, though the ticket gives no such limit. Otherwise either their moves and `join` would wait behind their talk, or it would pile up without end.
 
 ## Rules that must always hold
 1. A panel fails exactly when its threads can be split into two groups, with one lying over the other at every shared crossing.
@@ -15,6 +16,8 @@
 9. In a match that's played out, each weaver has each seat equally often.
 10. My match points are always exactly the sum of my scores in its finished panels.
 11. Every match ends and frees the loom, whatever anyone types or fails to type.
+12. What I say reaches everyone as one line, under my own name, and can't pass for a line from the game or from another player.
+13. Talking is never a move: it changes no line, card, score or clock.
 
 ## Other rules
 - A name and its points last as long as its connection.
@@ -33,14 +36,22 @@
 - A connection is closed for a bad name, a minute's silence before giving one, a line over 256 bytes or unfinished after five minutes, falling 64 KB behind, or accepting none of its waiting text for a minute. A mistyped command doesn't close it.
 - The hall holds 500 connections. When it's full, a newcomer may take the place of one that has sent no line, and from three quarters full, an Internet address that has half the places gets no more.
 - Each connection may send 30 lines at once, and is then slowed to 10 a second. A try at a taken name counts as one.
-- Once 8 KB has been announced to everyone in a second, `join`, `start` and `match` wait their turn for a later second, and so do that player's next lines. That's about four seconds if a full hall joins at once. Nobody else's move waits.
+- Once the game has announced 8 KB to everyone in a second, `join`, `start` and `match` wait their turn for a later second, and so do that player's next lines. That's about four seconds if a full hall joins at once. Nobody else's move waits.
 
 ## Matches
 - `match N` seats the first three in line, or two, for N rounds of one panel for each weaver. N is 1, 2 or 3, and `match` alone means 1. With over three in line, only one round is allowed.
 - Between panels, the first seat's weaver moves to the last seat, and the line doesn't rotate. Each panel is freshly dealt, and is added to the running totals too.
 - The standings follow each verdict, and end `who`. The highest comes first, and ties go in the first panel's seat order.
 - A break between panels lasts 30 seconds, which nothing restarts. A weaver who is in line may end it by `start`, if another weaver is in line too. `look`, `try` and moves treat it like any finished panel.
+- In a break, a flood never holds back a weaver's `join`, even one that was already waiting or that follows a line that's waiting. Their `start` or `match` waits only while they're in line, and their next lines don't wait for it. Their own connection's pace still applies.
 - Weavers keep their seats for the whole match, and are scored even when absent. One who is connected but out of the line is still told each motif.
 - If a break runs out with one weaver in line, they win by default, whatever the points. With none, the match is abandoned.
 - After the last panel, the most match points win, even for someone who's absent. Equal points share the match, and three who tie are named as for a panel: `ann and bob and cy share the match.`
 - However a match ends, its weavers who are in line go to the back, keeping their order in line.
+
+## Talk
+- Anyone who has given a name may `say TEXT` at any time, and everyone who has given one gets `ann says: TEXT`.
+- TEXT keeps its capitals and inner spaces, and loses the spaces and tabs at both ends. It has to be printable ASCII, so a stray carriage return or form feed is refused even at an end.
+- Talk has its own 8 KB a second, so it never uses up the game's. Beyond that it waits, and speakers take turns, a line each. A refusal doesn't wait.
+- A player's next lines wait behind their talk, unless they're a weaver in the panel or match. A weaver may have 330 lines of talk waiting, and after that gets `Too much of your talk is waiting. Try again later.`
+- Talk isn't kept. A line that waits reaches only those who were here when the server read it, and it's dropped if its speaker goes first.
