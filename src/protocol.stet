@@ -60,6 +60,47 @@ test "a match has one, two or three rounds" {
   expect parse_command("match {each("0", "4", "two", "-1", "+1", "01", "1 1")}") is none
 }
 
+// ## Talk
+
+// Any other byte could begin a new line on someone's screen, or write over the speaker's name.
+pub fn is_printable(text: Str) -> Bool { text.bytes.all(byte => byte is ' '..='~') }
+
+pub type Words = Text where not it.is_empty() and is_printable(it)
+pub type Speech = words(Words) | blank | unprintable
+
+const whitespace = ascii_set(" \t\n\r\u{c}")  // What separates the words of any command.
+const padding = ascii_set(" \t")
+
+// Returns none unless the line's first word is `say`.
+pub fn parse_speech(line: Str) -> Speech? {
+  typed = line.trim_start()
+  verb_size = typed.bytes.find_in(whitespace) else typed.size
+  if typed[..verb_size].lower_ascii() != "say" { return none }
+
+  text = typed[verb_size..].trim_chars(padding)
+  if text.is_empty() { return :blank }
+  if is_printable(text) { :words(text) } else { :unprintable }
+}
+
+expect parse_speech("SAY   Hello,  Bob!  ") == :words("Hello,  Bob!")
+expect parse_speech(" \tSay\t say \t") == :words("say")
+
+test "say is a whole word, and needs something after it" {
+  expect parse_speech(each("", "sa", "sayhello", "say:hi", "sayé", "essay a", "é say")) is none
+  expect parse_speech(each("say", "say   ", "SAY \t ")) == :blank
+}
+
+test "only the characters from the space to ~ can be said" {
+  code = each(0..256)
+  text = "a{Char(u8(code))}b"
+  expect parse_speech("say {text}") == if 32 <= code <= 126 { :words(text) } else { :unprintable }
+}
+
+test "only spaces and tabs are dropped from the ends of what's said" {
+  stray = each("\r", "\u{b}", "\u{c}", "\u{a0}")
+  expect parse_speech(each("say {stray}a", "say a{stray}", "say {stray}")) == :unprintable
+}
+
 pub const help = """
   Up to three weavers draft six lifting cards, and then weave them in turns, one row each.
   Card 135 lifts the threads on shafts 1, 3 and 5. A lifted thread (#) lies over the row.
