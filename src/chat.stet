@@ -1,0 +1,69 @@
+// Talk that has yet to go out, and who is to hear it. It knows nothing of the loom.
+import shared_state { Queue, Table, Visitor }
+import ./protocol { Words }
+
+// Once this many bytes of talk have gone out in a second, the rest waits for a later one.
+const talk_per_second = 8 << 10
+
+// This is all that a connection's pace lets through in a whole break.
+const max_waiting = 330
+
+// Remarks are numbered in the order that they were made.
+pub data Remark { speaker: Text, words: Words, number: Size }
+
+pub fn Remark.line(self) -> Text { "{@speaker} says: {@words}" }
+
+// `first_heard` is the number of the first remark after they came.
+data Member { first_heard: Size, waiting: List<Remark> = [] }
+
+pub type Chat {
+  members: Table<Text, Member> = Table(),
+  speakers: Queue<Text> = Queue(),  // Those with remarks waiting. They take turns, a line each.
+  remark_count: Size = 0,
+  sent_size: Size = 0,  // The bytes that have gone out this second.
+}
+
+pub fn Chat.new() -> Chat { Chat {} }
+
+pub fn Chat.visit_tables(edit self, edit visitor: Visitor) {
+  @members.visit(edit visitor)
+  @speakers.visit(edit visitor)
+}
+
+pub fn Chat.enter(edit self, name: Str) {
+  @members.put(name, Member { first_heard: @remark_count })
+}
+
+// Their waiting remarks go too, or they'd pass for those of the next player to take the name.
+pub fn Chat.exit(edit self, name: Str) {
+  if @is_waiting(name) { @speakers.retain(speaker => speaker != name) }
+  @members.remove(name)
+}
+
+pub fn Chat.is_waiting(self, name: Str) -> Bool { not @members.at(name).waiting.is_empty() }
+
+pub fn Chat.may_hear(self, name: Str, remark: Remark) -> Bool {
+  remark.number >= @members.at(name).first_heard
+}
+
+// Returns false if the speaker has too many remarks waiting.
+pub fn Chat.add(edit self, speaker: Str, words: Words) -> Bool {
+  edit member = @members.at_to_edit(speaker)
+  if member.waiting.size >= max_waiting { return false }
+  if member.waiting.is_empty() { @speakers.push_back(speaker) }
+  member.waiting.push(Remark { speaker, words, number: @remark_count })
+  @remark_count += 1
+  true
+}
+
+// Returns none if nothing is waiting, or this second has had its share.
+pub fn Chat.take_next(edit self) -> Remark? {
+  if @sent_size >= talk_per_second { return none }
+  speaker = try @speakers.pop_front()
+  remark = @members.at_to_edit(speaker).waiting.remove(0)
+  if @is_waiting(speaker) { @speakers.push_back(speaker) }
+  @sent_size += remark.line().size
+  remark
+}
+
+pub fn Chat.begin_second(edit self) { @sent_size = 0 }
