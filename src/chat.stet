@@ -40,7 +40,9 @@ pub fn Chat.exit(edit self, name: Str) {
   @members.remove(name)
 }
 
-pub fn Chat.is_waiting(self, name: Str) -> Bool { not @members.at(name).waiting.is_empty() }
+pub fn Chat.is_waiting(self, name: Str) -> Bool {
+  @members.get(name) is some(member) and not member.waiting.is_empty()
+}
 
 pub fn Chat.may_hear(self, name: Str, remark: Remark) -> Bool {
   remark.number >= @members.at(name).first_heard

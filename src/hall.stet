@@ -1,15 +1,17 @@
-// The state that connections share: the loom, who is here, and what each has yet to be sent.
+// The state that connections share: the loom, the chat, who is here, and what each has yet to be
+// sent.
 import shared_state { SharedState, Table, Tx, Visitor }
 import tasks
+import ./chat { Chat }
 import ./loom { Loom, Notice }
-import ./protocol { Command }
+import ./protocol { Command, Speech }
 
 pub const max_outbox_size = 64 << 10  // A client that falls further behind is disconnected.
 const output_added = tasks.Notify.new()
 
-// Once this many bytes have gone to everyone in a second, `join`, `start` and `match` wait for a
-// later one. All other news follows from those, so a flood is slowed without delaying anyone's
-// move.
+// Once the loom has sent everyone this many bytes in a second, `join`, `start` and `match` wait for
+// a later one. All its other news follows from those, so a flood is slowed without delaying
+// anyone's move.
 const news_per_second = 8 << 10
 
 // If `is_last` is set, the connection ends once the text has been sent.
@@ -21,9 +23,10 @@ pub type Hall {
   outboxes: Table<Text, Outbox> = Table(),
   // Frozen, so that emptying an outbox doesn't copy it.
   loom: Frozen<Loom> = Frozen.of(Loom.new()),
-  // The bytes sent to everyone since the last tick. Counting private text could betray a motif.
+  // The loom's bytes to everyone since the last tick. Counting private text could betray a motif.
   news_size: Size = 0,
   held: Frozen<List<Request>> = Frozen.of([]),  // The commands that are waiting, oldest first.
+  chat: Chat = Chat.new(),
 }
 
 spec fn Hall.has_same_players(self, earlier: Hall) -> Bool {
@@ -32,7 +35,10 @@ spec fn Hall.has_same_players(self, earlier: Hall) -> Bool {
 
 pub shared port SharedHall = SharedState<Hall>
 
-fn Hall.visit_tables(edit self, edit visitor: Visitor) { @outboxes.visit(edit visitor) }
+fn Hall.visit_tables(edit self, edit visitor: Visitor) {
+  @outboxes.visit(edit visitor)
+  @chat.visit_tables(edit visitor)
+}
 
 pub fn new() -> SharedState<Hall> { shared_state.new(Hall {}, Hall.visit_tables) }
 
@@ -47,6 +53,7 @@ pub fn Hall.enter(edit self, edit tx: Tx, name: Str) -> Bool {
 
   if @outboxes.has(name) or @loom.is_weaving(name) { return false }
   @outboxes.put(name, Outbox {})
+  @chat.enter(name)
   @tell(edit tx, name, "Welcome, {name}.\n{protocol.help}")
   true
 }
@@ -58,18 +65,24 @@ pub fn Hall.exit(edit self, edit tx: Tx, name: Str) {
   }
 
   @outboxes.remove(name)
+  @chat.exit(name)
   @held.edit_value(requests => requests.retain(request => request.name != name))
   notices = @loom.edit_value(current => current.disconnect(name))
   @deliver(edit tx, notices)
 }
 
 // While this is true, don't pass on the player's next line. It ends with some output for them.
-pub fn Hall.is_holding(self, name: Str) -> Bool { @held.any(request => request.name == name) }
+pub fn Hall.is_holding(self, name: Str) -> Bool {
+  // A weaver's move mustn't wait behind their talk, or a flood could cost them their turn.
+  @held.any(request => request.name == name)
+    or (@chat.is_waiting(name) and not @loom.is_weaving(name))
+}
 
 pub fn Hall.respond(edit self, edit tx: Tx, name: Str, line: Str, seed: u64) {
   claim @has_same_players(old self)
 
-  command = protocol.parse_command(line)
+  if protocol.parse_speech(line) is some(speech) { return @say(edit tx, name, speech) }
+  command = protocol.parse_command(line.lower_ascii())
     else return @tell(edit tx, name, "That isn't a command. Type help.")
   request = Request { name, command, seed }
   if command is :join | :start | :start_match(_) and @news_size >= news_per_second {
@@ -89,6 +102,9 @@ pub fn Hall.tick(edit self, edit tx: Tx, seed: u64) {
     request = @held.edit_value(requests => requests.remove(0))
     @run(edit tx, request)
   }
+
+  @chat.begin_second()
+  @pass_on_talk(edit tx)
 }
 
 fn Hall.run(edit self, edit tx: Tx, request: Request) {
@@ -100,6 +116,28 @@ fn Hall.run(edit self, edit tx: Tx, request: Request) {
   }
 
   @deliver(edit tx, notices)
+}
+
+// ## Talk
+
+fn Hall.say(edit self, edit tx: Tx, name: Str, speech: Speech) {
+  match speech {
+    :blank => @tell(edit tx, name, "Say what?")
+    :unprintable => @tell(edit tx, name, "Use plain letters, digits and punctuation.")
+    :words(words) => {
+      if @chat.add(name, words) { return @pass_on_talk(edit tx) }
+      @tell(edit tx, name, "Too much of your talk is waiting. Try again later.")
+    }
+  }
+}
+
+fn Hall.pass_on_talk(edit self, edit tx: Tx) {
+  while @chat.take_next() is some(remark) {
+    line = remark.line()
+    for name in @outboxes.keys() {
+      if @chat.may_hear(name, remark) { @tell(edit tx, name, line) }
+    }
+  }
 }
 
 // ## Outboxes

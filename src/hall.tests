@@ -151,12 +151,23 @@ test "when a full hall joins at once, all are in line within four seconds, in or
   expect text.contains("ann is number 500 in line")
 }
 
-test "a flood delays no command but join, start and match" {
+test "a flood of joins delays no command but join, start and match" {
   var tx = Tx.for_test(), hall = hall_with_panel(edit tx)
   hall.fill(edit tx, "join")
   _ = hall.take_outbox("ann")
   card = panel.deal(seed).market[0]
-  line = each("join", "start", "match", "take {card}", "try {card}", "leave", "look", "who", "help")
+  line = each(
+    "join",
+    "start",
+    "match",
+    "take {card}",
+    "try {card}",
+    "leave",
+    "look",
+    "who",
+    "help",
+    "say hi",
+  )
   hall.respond(edit tx, "ann", line, seed)
   expect hall.has_output("ann") == (line is not "join" | "start" | "match")
   expect hall.is_holding("ann") != hall.has_output("ann")

@@ -488,3 +488,127 @@ test "when both weavers type start as the break runs out, one panel begins" {
     }
   })
 }
+
+// ## Talk
+
+test "a greeting reaches those who have given a name, and isn't kept" {
+  with_server(() => {
+    for name in ["ann", "bob"] { enter(name) }
+    expect receive("cy").ends_with("What's your name?\n")
+    expect send("ann", "SAY   Hello,  Bob!  ") == "ann says: Hello,  Bob!\n"
+    expect receive("bob") == "ann says: Hello,  Bob!\n"
+    expect receive("cy") == ""
+    seen = send("cy", "cy\nlook")
+    expect seen.contains("  say TEXT ") and not seen.contains("Hello")
+    expect seen.ends_with("  help, quit\nThe loom is bare. Type join, and then start.\n")
+  })
+}
+
+test "talk that's refused reaches nobody else" {
+  with_server(() => {
+    for name in ["ann", "bob"] { enter(name) }
+    for line in ["say", "say   ", "say\r"] { expect send("ann", line) == "Say what?\n" }
+    expect send("ann", "sayhello") == "That isn't a command. Type help.\n"
+    refusal = "Use plain letters, digits and punctuation.\n"
+    for text in ["café", "a\tb", "a\rb", "a\u{1b}b", "a\r\r"] {
+      expect send("ann", "say {text}") == refusal
+    }
+
+    not_utf8: List<u8> = [0xff, '\n']
+    expect write_bytes("ann", concat(["say a", not_utf8]), 1s).bytes().utf8_lossy() == refusal
+    expect receive("bob") == ""
+    expect send("ann", "who") == "Nobody is in line.\n"
+  })
+}
+
+test "words that look like the game's are only talk" {
+  with_server(() => {
+    for name in ["ann", "bob"] { enter(name) }
+    heard = "ann says: quit\nann says: join\nann says: bob wins the match.\n"
+    expect send("ann", "say quit\nsay join\nsay bob wins the match.") == heard
+    expect receive("bob") == heard
+    expect send("ann", "who") == "Nobody is in line.\n"
+  })
+}
+
+test "talk may fill a line, and no more" {
+  ending = each("", "\r")
+  with_server(() => {
+    for name in ["ann", "bob"] { enter(name) }
+    text = "x".repeat(252)
+    expect send("ann", "say {text}{ending}") == "ann says: {text}\n"
+    expect receive("bob") == "ann says: {text}\n"
+    expect send("ann", "say {text}x{ending}") == "That line is too long. Goodbye.\n"
+    expect receive("bob") == ""
+  })
+}
+
+// Waits until that many milliseconds have passed since `start`.
+fn wait_until(start: Int, elapsed: Int) {
+  wait(Duration.from_ms(start + elapsed - checkpoint().at))
+}
+
+// Expects `line` to be the next thing that arrives, in the second that ends `due` ms after `start`.
+// A reply is returned 100 ms after it arrives.
+fn expect_on_time(name: Str, line: Str, start: Int, due: Int) {
+  expect write_bytes(name, "", 2m).bytes().starts_with(line)
+  expect due - 1_000 <= checkpoint().at - start <= due + 100
+}
+
+test "talk in a panel takes no card, and doesn't restart the clock" {
+  with_server(() => {
+    enter("cy")
+    card = cards_on_offer(start_panel())[0]
+    start = checkpoint().at
+    for name in ["bob", "cy"] { _ = receive(name) }
+    board = send("cy", "look")
+
+    wait_until(start, 60_000)
+    first = send("ann", "say Thinking...")
+    heard = "ann says: Thinking...\ncy says: take 135\ncy says: take {card}\n"
+    expect send("cy", "say take 135\nsay take {card}") == heard
+    expect first + receive("ann") == heard
+    expect receive("bob") == heard
+    expect send("cy", "look") == board
+
+    expect_on_time("ann", "You have 20 seconds left.\n", start, 100_000)
+    expect_on_time("ann", "ann ran out of time", start, 120_000)
+  })
+}
+
+// Begins a match, and ends its first panel with only ann in line. Returns the verdict's time.
+fn reach_break() -> Int {
+  line_up(["ann", "bob"])
+  _ = send("ann", "match\nleave")
+  expect send("bob", "leave").contains("The next panel begins in 30 seconds")
+  start = checkpoint().at
+  _ = send("ann", "join")
+  _ = receive("bob")
+  start
+}
+
+test "talk in a break neither ends it nor lengthens it" {
+  with_server(() => {
+    start = reach_break()
+    _ = send("bob", "join")
+    _ = receive("ann")
+    wait_until(start, 10_000)
+    expect send("bob", "say start") == "bob says: start\n"
+    expect receive("ann") == "bob says: start\n"
+    expect_on_time("ann", "Panel 2 of 2.\n", start, 30_000)
+  })
+}
+
+test "players who talk at once all hear the same lines, in the same order" {
+  with_server(() => {
+    players: List<Text> = ["ann", "bob", "cy"]
+    for name in players { enter(name) }
+    replies = simulate(only: [], () => tasks.map(players, name => send(name, "say 1\nsay 2")))
+    for name in players {
+      expect replies[0].lines().filter(line => line.starts_with(name))
+        == ["{name} says: 1", "{name} says: 2"]
+    }
+
+    expect replies.all(reply => reply == replies[0] and reply.count("\n") == 6)
+  })
+}

@@ -119,5 +119,6 @@ pub const help = """
     try CARD      see in private what a card would do as the next row
     look          show the loom and your motif
     who           show the line and the points
+    say TEXT      talk to everyone in the hall
     help, quit
   """

@@ -54,9 +54,9 @@ pub fn handle_connection(edit connection: listener.Connection) {
     line = connection.read_line_or(max_line_size, signal, () => has_output(guest)) else continue
     if not keep_pace(edit connection, edit allowance) { return }
 
-    typed = line.utf8_lossy().trim().lower_ascii()
-    if typed.is_empty() { continue }
-    if typed == "quit" { return connection.send("Goodbye.\n") }
+    typed = line.utf8_lossy()
+    if typed.trim().is_empty() { continue }
+    if typed.trim().lower_ascii() == "quit" { return connection.send("Goodbye.\n") }
     seed = fresh_seed()
     shared_state.change(SharedHall, (state, tx) => state.respond(edit tx, guest.name, typed, seed))
   }
