@@ -82,12 +82,14 @@ test "a client that falls too far behind is cut off" {
 
 // ## Floods
 
-type Act = join | leave | start | start_match | move | reconnect
+type Act = join | leave | start | start_match | move | reconnect | talk
 type CrowdSize = Int where 1 <= it <= 30
 type Rounds = Int where 1 <= it <= 30
 
 // In each round, every pest in the crowd does these things. A second passes after the last.
 data Rush { crowd_size: CrowdSize, acts: [Act; 3], rounds: Rounds }
+
+const longest_words: Text = "x".repeat(252)
 
 fn pest_name(pest: Int) -> Text { "pest{pest.zero_pad(8)}" }
 
@@ -104,6 +106,7 @@ fn Hall.pester(edit self, edit tx: Tx, name: Str, act: Act) {
         for verb in ["take", "weave"] { @respond(edit tx, name, "{verb} {card}", seed) }
       }
     }
+    :talk => @respond(edit tx, name, "say {longest_words}", seed)
     :start_match => @respond(edit tx, name, "match", seed)
     else => @respond(edit tx, name, act.name, seed)
   }
@@ -194,6 +197,8 @@ test "a full hall's busiest second doesn't cut off a reader" {
   _ = hall.take_outbox("ann")
 
   // The line is churned, panels are woven with the whole line in their verdicts, and all leave.
+  // Many talk too.
+  for pest in 200..each(200, 400) { hall.pester(edit tx, pest_name(pest), :talk) }
   for pest in 499 - each(0, 80)..499 {
     for act in [Act.leave, :join] { hall.pester(edit tx, pest_name(pest), act) }
   }
@@ -211,9 +216,16 @@ test "a full hall's busiest second doesn't cut off a reader" {
   expect outbox.text.contains("The panel is cut") and not outbox.is_last
 }
 
+// A stranger uses up this second's share of talk, and goes.
+fn Hall.make_noise(edit self, edit tx: Tx) {
+  expect @enter(edit tx, "noisy")
+  while not @is_holding("noisy") { @respond(edit tx, "noisy", "say {longest_words}", seed) }
+  @exit(edit tx, "noisy")
+}
+
 type Pest = Int where 0 <= it < 4
 type Seconds = Int where 1 <= it <= 130
-type Event = act(Pest, Act) | silence(Seconds) | busy_second
+type Event = act(Pest, Act) | silence(Seconds) | busy_second | noisy_second
 
 // A notice for someone who has gone would panic, and in a tick that would end the server.
 test "whoever goes, and whenever, nothing is left waiting for them" (events: List<Event>) {
@@ -227,6 +239,7 @@ test "whoever goes, and whenever, nothing is left waiting for them" (events: Lis
         for _ in 0..seconds { hall.tick(edit tx, seed) }
       }
       :busy_second => hall.news_size = news_per_second
+      :noisy_second => hall.make_noise(edit tx)
     }
   }
 
@@ -237,5 +250,61 @@ test "whoever goes, and whenever, nothing is left waiting for them" (events: Lis
 
   for pest in 0..4 {
     expect not hall.is_holding(pest_name(pest)) and not hall.loom.is_weaving(pest_name(pest))
+    expect not hall.chat.is_waiting(pest_name(pest))
   }
+}
+
+// ## Floods of talk
+
+test "when a full hall talks at once, a reader hears everyone within 17 seconds, in order" {
+  var hall = Hall {}, tx = Tx.for_test(), heard = ""
+  expect hall.enter(edit tx, "ann")
+  _ = hall.take_outbox("ann")
+  hall.fill(edit tx, "who")
+  for pest in 0..499 { hall.pester(edit tx, pest_name(pest), :talk) }
+  for _ in 0..17 {
+    heard.add(hall.take_outbox("ann").text)
+    hall.tick(edit tx, seed)
+  }
+
+  expect heard == List.filled_by(499, pest => "{pest_name(pest)} says: {longest_words}\n").join("")
+}
+
+test "a flood of talk delays nothing but talk" {
+  var tx = Tx.for_test(), hall = hall_with_panel(edit tx)
+  hall.make_noise(edit tx)
+  _ = hall.take_outbox("di")
+  line = each("say hi", "say", "say é", "join", "start", "match", "leave", "look")
+  hall.respond(edit tx, "di", line, seed)
+  expect hall.is_holding("di") == (line == "say hi")
+  expect hall.is_holding("di") != hall.has_output("di")
+}
+
+test "a weaver's move doesn't wait behind their talk, of which 330 lines may wait" {
+  var tx = Tx.for_test(), hall = hall_with_panel(edit tx)
+  hall.make_noise(edit tx)
+  _ = hall.take_outbox("ann")
+  for number in 0..=330 {
+    hall.respond(edit tx, "ann", "say {number}", seed)
+    expect not hall.is_holding("ann")
+  }
+
+  expect hall.take_outbox("ann").text == "Too much of your talk is waiting. Try again later.\n"
+  hall.respond(edit tx, "ann", "take {panel.deal(seed).market[0]}", seed)
+  expect hall.take_outbox("ann").text.starts_with("ann takes ")
+  hall.tick(edit tx, seed)
+  expect hall.take_outbox("ann").text
+    == List.filled_by(330, number => "ann says: {number}\n").join("")
+}
+
+test "talk that waits doesn't reach a newcomer, or outlast its speaker" {
+  var tx = Tx.for_test(), hall = hall_with_panel(edit tx)
+  hall.make_noise(edit tx)
+  for name in ["di", "ann"] { hall.respond(edit tx, name, "say hi", seed) }
+  hall.exit(edit tx, "di")
+  expect hall.enter(edit tx, "di")
+  for name in ["di", "bob"] { _ = hall.take_outbox(name) }
+  hall.tick(edit tx, seed)
+  expect hall.take_outbox("bob").text == "ann says: hi\n"
+  expect not hall.has_output("di")
 }

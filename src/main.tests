@@ -612,3 +612,25 @@ test "players who talk at once all hear the same lines, in the same order" {
     expect replies.all(reply => reply == replies[0] and reply.count("\n") == 6)
   })
 }
+
+test "a crowd's talk can't flood a weaver out, or hold up their move" {
+  with_server(() => {
+    card = cards_on_offer(start_panel())[0]
+    flood(100, "say {"x".repeat(252)}\n".repeat(30))
+    reply = write_bytes("ann", "say Hush!\ntake {card}\n", 1s)
+    seen = reply.bytes().utf8_lossy()
+    expect seen.contains("ann takes {card}.") and not seen.contains("Hush!")
+    expect not reply.is_closed()
+    expect List.filled_by(5, _ => receive("ann")).join("").count("\nann says: Hush!\n") == 1
+  })
+}
+
+test "during a flood, a watcher's talk waits its turn, and the lines after it keep their order" {
+  with_server(() => {
+    enter("ann")
+    flood(100, "say {"x".repeat(252)}")
+    reply = write_bytes_until("ann", "say Hi.\nwho\nsay Bye.\nquit\n", 10s, _ => false)
+    expect reply.bytes().utf8_lossy().lines().filter(line => not line.starts_with("pest"))
+      == ["ann says: Hi.", "Nobody is in line.", "ann says: Bye.", "Goodbye."]
+  })
+}
