@@ -43,7 +43,7 @@
 - Between panels, the first seat's weaver moves to the last seat, and the line doesn't rotate. Each panel is freshly dealt, and is added to the running totals too.
 - The standings follow each verdict, and end `who`. The highest comes first, and ties go in the first panel's seat order.
 - A break between panels lasts 30 seconds, which nothing restarts. A weaver who is in line may end it by `start`, if another weaver is in line too. `look`, `try` and moves treat it like any finished panel.
-- In a break, a flood never holds back a weaver's `join`, even one that was already waiting or that follows a line that's waiting. Their `start` or `match` waits only while they're in line, and their next lines don't wait for it. Their own connection's pace still applies.
+- In a break, a flood never holds back a weaver's `join`, even one that was already waiting or that follows a line that's waiting. Only their talk waits, and their `start` if they're in line, and their next lines don't wait for either. Their own connection's pace still applies.
 - Weavers keep their seats for the whole match, and are scored even when absent. One who is connected but out of the line is still told each motif.
 - If a break runs out with one weaver in line, they win by default, whatever the points. With none, the match is abandoned.
 - After the last panel, the most match points win, even for someone who's absent. Equal points share the match, and three who tie are named as for a panel: `ann and bob and cy share the match.`

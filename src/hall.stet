@@ -69,10 +69,14 @@ pub fn Hall.exit(edit self, edit tx: Tx, name: Str) {
   @held.edit_value(requests => requests.retain(request => request.name != name))
   notices = @loom.edit_value(current => current.disconnect(name))
   @deliver(edit tx, notices)
+  @release_held(edit tx)
 }
 
 // While this is true, don't pass on the player's next line. It ends with some output for them.
 pub fn Hall.is_holding(self, name: Str) -> Bool {
+  // Their next line may be the `join` that saves them from losing by default.
+  if @loom.is_between_panels(name) { return false }
+
   // A weaver's move mustn't wait behind their talk, or a flood could cost them their turn.
   @held.any(request => request.name == name)
     or (@chat.is_waiting(name) and not @loom.is_weaving(name))
@@ -85,10 +89,11 @@ pub fn Hall.respond(edit self, edit tx: Tx, name: Str, line: Str, seed: u64) {
   command = protocol.parse_command(line.lower_ascii())
     else return @tell(edit tx, name, "That isn't a command. Type help.")
   request = Request { name, command, seed }
-  if command is :join | :start | :start_match(_) and @news_size >= news_per_second {
+  if @must_wait(request) {
     @held.edit_value(requests => requests.push(request))
   } else {
     @run(edit tx, request)
+    @release_held(edit tx)
   }
 }
 
@@ -98,13 +103,29 @@ pub fn Hall.tick(edit self, edit tx: Tx, seed: u64) {
   @news_size = 0
   notices = @loom.edit_value(current => current.tick(seed))
   @deliver(edit tx, notices)
-  while @news_size < news_per_second and not @held.is_empty() {
-    request = @held.edit_value(requests => requests.remove(0))
-    @run(edit tx, request)
-  }
-
+  @release_held(edit tx)
   @chat.begin_second()
   @pass_on_talk(edit tx)
+}
+
+fn Hall.must_wait(self, request: Request) -> Bool {
+  Request { name, command, .. } = request
+  if @news_size < news_per_second { return false }
+
+  // In a break, a weaver waits only to start a panel. Their pace limits their joins, and they can't
+  // reconnect to get round it.
+  if @loom.is_between_panels(name) { return command is :start and @loom.is_in_line(name) }
+  command is :join | :start | :start_match(_)
+}
+
+// Call this after any change at the loom, since one that begins a break ends its weavers' waits.
+fn Hall.release_held(edit self, edit tx: Tx) {
+  claim @has_same_players(old self)
+
+  while @held.find_where(request => not @must_wait(request)) is some(at) {
+    request = @held.edit_value(requests => requests.remove(at))
+    @run(edit tx, request)
+  }
 }
 
 fn Hall.run(edit self, edit tx: Tx, request: Request) {

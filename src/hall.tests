@@ -308,3 +308,68 @@ test "talk that waits doesn't reach a newcomer, or outlast its speaker" {
   expect hall.take_outbox("bob").text == "ann says: hi\n"
   expect not hall.has_output("di")
 }
+
+// ## Floods in a break
+
+// ann and bob are in a match's first panel. It's her turn, and he is out of the line.
+fn hall_with_match(edit tx: Tx) -> Hall {
+  var hall = Hall {}
+  for name in names { expect hall.enter(edit tx, name) }
+  for name in names[..2] { hall.respond(edit tx, name, "join", seed) }
+  for line in ["match", "leave"] { hall.respond(edit tx, "bob", line, seed) }
+  hall
+}
+
+// The break has just begun, and only ann is in line.
+fn hall_in_break(edit tx: Tx) -> Hall {
+  var hall = hall_with_match(edit tx)
+  for line in ["leave", "join"] { hall.respond(edit tx, "ann", line, seed) }
+  hall
+}
+
+test "a weaver's join in a break's last second doesn't wait, whatever they typed before it" {
+  var tx = Tx.for_test(), hall = hall_in_break(edit tx)
+  for _ in 0..29 { hall.tick(edit tx, seed) }
+  hall.make_noise(edit tx)
+  hall.fill(edit tx, "join")
+  earlier = each("who", "start", "match", "say brb", "join\nleave", "join\nstart\nleave")
+  for line in earlier.lines() {
+    hall.respond(edit tx, "bob", line, seed)
+    expect not hall.is_holding("bob")
+  }
+
+  _ = hall.take_outbox("bob")
+  hall.respond(edit tx, "bob", "join", seed)
+  expect hall.take_outbox("bob").text.starts_with("bob is number ")
+  hall.tick(edit tx, seed)
+  expect hall.take_outbox("bob").text.starts_with("Panel 2 of 2.\n")
+}
+
+test "a weaver's join that was already waiting goes in as the break begins" {
+  var tx = Tx.for_test(), hall = hall_with_match(edit tx)
+  for _ in 0..119 { hall.tick(edit tx, seed) }
+  hall.fill(edit tx, "join")
+  hall.respond(edit tx, "bob", "join", seed)
+  expect hall.is_holding("bob") and not hall.loom.is_in_line("bob")
+
+  match each(0, 1, 2) {
+    0 => hall.respond(edit tx, "ann", "leave", seed)
+    1 => hall.exit(edit tx, "ann")
+    else => hall.tick(edit tx, seed)  // She runs out of time.
+  }
+
+  expect hall.loom.is_between_panels("bob") and hall.loom.is_in_line("bob")
+  expect hall.is_holding(pest_name(498))
+}
+
+test "in a break, a watcher's join and a weaver's start still wait for a flood" {
+  var tx = Tx.for_test(), hall = hall_in_break(edit tx)
+  hall.fill(edit tx, "join")
+  for (name, line) in [("bob", "join"), ("bob", "start"), ("cy", "join")] {
+    hall.respond(edit tx, name, line, seed)
+  }
+
+  expect hall.is_holding("cy") and hall.loom.is_between_panels("bob")
+  for _ in 0..4 { hall.tick(edit tx, seed) }
+  expect hall.take_outbox("cy").text.contains("Panel 2 of 2.") and hall.loom.is_in_line("cy")
+}

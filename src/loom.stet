@@ -84,6 +84,12 @@ pub fn Loom.is_weaving(self, name: Str) -> Bool {
   @is_busy() and @latest is some(game) and game.seat_of(name) is not none
 }
 
+pub fn Loom.is_between_panels(self, weaver: Str) -> Bool {
+  not @is_busy() and @current_match is some(current) and current.weavers.has(weaver)
+}
+
+pub fn Loom.is_in_line(self, name: Str) -> Bool { @line.has(name) }
+
 // `seed` decides the deal, if this command starts a panel.
 pub fn Loom.run(edit self, name: Str, command: Command, seed: u64) -> List<Notice> fails Refusal {
   claim if fails { identical(self, old self) }

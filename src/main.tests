@@ -634,3 +634,22 @@ test "during a flood, a watcher's talk waits its turn, and the lines after it ke
       == ["ann says: Hi.", "Nobody is in line.", "ann says: Bye.", "Goodbye."]
   })
 }
+
+test "a weaver who is back just in time is in line at once, though 490 others flood the hall" {
+  lines = each("join", "say brb\nstart\njoin")
+  with_server(() => {
+    start = reach_break()
+    wait_until(start, 24_000)
+    flood(490, "say {"x".repeat(252)}\n".repeat(lines.count("say")) + "join\nleave\n".repeat(10))
+    wait_until(start, 27_000)
+    expect send("bob", lines).contains("\nbob is number ")
+    expect checkpoint().at - start < 27_500
+
+    var seen = ""
+    while not seen.contains("\nPanel 2 of 2.\n") and checkpoint().at - start < 31_000 {
+      seen.add(receive("bob"))
+    }
+
+    expect 29_000 <= checkpoint().at - start <= 30_100
+  })
+}
