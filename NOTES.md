@@ -52,6 +52,6 @@
 ## Talk
 - Anyone who has given a name may `say TEXT` at any time, and everyone who has given one gets `ann says: TEXT`.
 - TEXT keeps its capitals and inner spaces, and loses the spaces and tabs at both ends. It has to be printable ASCII, so a stray carriage return or form feed is refused even at an end.
-- Talk has its own 8 KB a second, so it never uses up the game's. Beyond that it waits, and speakers take turns, a line each. A refusal doesn't wait.
+- Talk has its own 8 KB a second, so it never uses up the game's. Beyond that it waits, and speakers take turns, a line each. After 100 lines in a second, the rest wait to go out together at the next. A refusal doesn't wait.
 - A player's next lines wait behind their talk, unless they're a weaver in the panel or match. A weaver may have 330 lines of talk waiting, and after that gets `Too much of your talk is waiting. Try again later.`
 - Talk isn't kept. A line that waits reaches only those who were here when the server read it, and it's dropped if its speaker goes first.

@@ -5,6 +5,10 @@ import ./protocol { Words }
 // Once this many bytes of talk have gone out in a second, the rest waits for a later one.
 const talk_per_second = 8 << 10
 
+// A line that goes out by itself costs a write to every connection, however short it is. With many
+// more than this in a second, the server falls so far behind that it cuts off prompt readers.
+const single_lines_per_second = 100
+
 // This is all that a connection's pace lets through in a whole break.
 const max_waiting = 330
 
@@ -20,7 +24,9 @@ pub type Chat {
   members: Table<Text, Member> = Table(),
   speakers: Queue<Text> = Queue(),  // Those with remarks waiting. They take turns, a line each.
   remark_count: Size = 0,
-  sent_size: Size = 0,  // The bytes that have gone out this second.
+  // The bytes and the lines that have gone out this second.
+  sent_size: Size = 0,
+  sent_count: Size = 0,
 }
 
 pub fn Chat.new() -> Chat { Chat {} }
@@ -58,6 +64,9 @@ pub fn Chat.add(edit self, speaker: Str, words: Words) -> Bool {
   true
 }
 
+// While this is true, leave talk to go out together as the next second begins.
+pub fn Chat.is_busy(self) -> Bool { @sent_count >= single_lines_per_second }
+
 // Returns none if nothing is waiting, or this second has had its share.
 pub fn Chat.take_next(edit self) -> Remark? {
   if @sent_size >= talk_per_second { return none }
@@ -65,7 +74,11 @@ pub fn Chat.take_next(edit self) -> Remark? {
   remark = @members.at_to_edit(speaker).waiting.remove(0)
   if @is_waiting(speaker) { @speakers.push_back(speaker) }
   @sent_size += remark.line().size
+  @sent_count += 1
   remark
 }
 
-pub fn Chat.begin_second(edit self) { @sent_size = 0 }
+pub fn Chat.begin_second(edit self) {
+  @sent_size = 0
+  @sent_count = 0
+}

@@ -146,8 +146,11 @@ fn Hall.say(edit self, edit tx: Tx, name: Str, speech: Speech) {
     :blank => @tell(edit tx, name, "Say what?")
     :unprintable => @tell(edit tx, name, "Use plain letters, digits and punctuation.")
     :words(words) => {
-      if @chat.add(name, words) { return @pass_on_talk(edit tx) }
-      @tell(edit tx, name, "Too much of your talk is waiting. Try again later.")
+      if not @chat.add(name, words) {
+        return @tell(edit tx, name, "Too much of your talk is waiting. Try again later.")
+      }
+
+      if not @chat.is_busy() { @pass_on_talk(edit tx) }
     }
   }
 }

@@ -270,6 +270,16 @@ test "when a full hall talks at once, a reader hears everyone within 17 seconds,
   expect heard == List.filled_by(499, pest => "{pest_name(pest)} says: {longest_words}\n").join("")
 }
 
+test "after a hundred lines in a second, the rest of the talk goes out together" {
+  var hall = Hall {}, tx = Tx.for_test()
+  expect hall.enter(edit tx, "ann")
+  hall.fill(edit tx, "say x")
+  for count in [100, 399] {
+    expect hall.take_outbox("ann").text.count(" says: x\n") == count
+    hall.tick(edit tx, seed)
+  }
+}
+
 test "a flood of talk delays nothing but talk" {
   var tx = Tx.for_test(), hall = hall_with_panel(edit tx)
   hall.make_noise(edit tx)

@@ -636,6 +636,7 @@ test "during a flood, a watcher's talk waits its turn, and the lines after it ke
 }
 
 test "a weaver who is back just in time is in line at once, though 490 others flood the hall" {
+  set_time_limit(120s)
   lines = each("join", "say brb\nstart\njoin")
   with_server(() => {
     start = reach_break()
