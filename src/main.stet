@@ -13,10 +13,14 @@ data Options is cli.Cli {
   listen: net.Address,  // where players connect
 }
 
+// The time that a tick takes comes out of the next wait, so that a flood can't stretch the seconds.
+// Those that are missed in a longer stall aren't made up, since nobody could move in them.
 fn run_turn_clock() {
-  while tasks.sleep(1s) is :woke {
+  var due = Clock.monotonic() + 1s
+  while tasks.sleep(due - Clock.monotonic()) is :woke {
     seed = talk.fresh_seed()
     shared_state.change(SharedHall, (state, tx) => state.tick(edit tx, seed))
+    due = max(due + 1s, Clock.monotonic())
   }
 }
 

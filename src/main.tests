@@ -1,4 +1,5 @@
 // These tests run the real main on a simulated network and clock.
+import sim
 import tasks
 import server/scenarios { checkpoint, close, send_sigterm, wait, write_bytes, write_bytes_until }
 
@@ -652,5 +653,18 @@ test "a weaver who is back just in time is in line at once, though 490 others fl
     }
 
     expect 29_000 <= checkpoint().at - start <= 30_100
+  })
+}
+
+test "a server that wakes late for each second doesn't lengthen a turn" {
+  with_server(() => {
+    _ = start_panel()
+    start = checkpoint().at
+    simulate(only: [], () => {
+      sim.set_max_delay(200ms)
+      wait(95s)
+    })
+
+    expect_on_time("ann", "You have 20 seconds left.\n", start, 100_000)
   })
 }
