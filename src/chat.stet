@@ -15,7 +15,17 @@ const max_waiting = 330
 // Remarks are numbered in the order that they were made.
 pub data Remark { speaker: Text, words: Words, number: Size }
 
-pub fn Remark.line(self) -> Text { "{@speaker} says: {@words}" }
+pub fn Remark.line(self) -> Text {
+  // **Whatever the words are, it's one printable line, whose first word is the speaker's name.**
+  claim if protocol.is_plain_word(@speaker) {
+    every byte in result.bytes { ' ' <= byte <= '~' }
+  }
+
+  claim if protocol.is_plain_word(@speaker) { result.bytes.find(' ') == @speaker.size }
+  claim result.bytes == @speaker.bytes + " says: ".bytes + @words.bytes
+
+  "{@speaker} says: {@words}"
+}
 
 // `first_heard` is the number of the first remark after they came.
 data Member { first_heard: Size, waiting: List<Remark> = [] }

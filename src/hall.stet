@@ -28,9 +28,24 @@ pub type Hall {
   held: Frozen<List<Request>> = Frozen.of([]),  // The commands that are waiting, oldest first.
   chat: Chat = Chat.new(),
 }
+  claim every request in @held { request.command is :join | :start | :start_match(_) }
+  // **In a break, no weaver's `join` is left waiting.**
+  claim every pub method {
+    if old @holds_no_return() { @holds_no_return() }
+  }
+
+spec fn Hall.holds_no_return(self) -> Bool {
+  every request in @held {
+    not (request.command is :join and @loom.is_between_panels(request.name))
+  }
+}
 
 spec fn Hall.has_same_players(self, earlier: Hall) -> Bool {
   every name: Text { @outboxes.has(name) == earlier.outboxes.has(name) }
+}
+
+spec fn Hall.has_same_game(self, earlier: Hall) -> Bool {
+  identical(@loom, earlier.loom) and @held == earlier.held and @news_size == earlier.news_size
 }
 
 pub shared port SharedHall = SharedState<Hall>
@@ -74,6 +89,9 @@ pub fn Hall.exit(edit self, edit tx: Tx, name: Str) {
 
 // While this is true, don't pass on the player's next line. It ends with some output for them.
 pub fn Hall.is_holding(self, name: Str) -> Bool {
+  // **Nothing that's waiting holds back a weaver's next line in a break.**
+  claim if @loom.is_between_panels(name) { not result }
+
   // Their next line may be the `join` that saves them from losing by default.
   if @loom.is_between_panels(name) { return false }
 
@@ -84,6 +102,16 @@ pub fn Hall.is_holding(self, name: Str) -> Bool {
 
 pub fn Hall.respond(edit self, edit tx: Tx, name: Str, line: Str, seed: u64) {
   claim @has_same_players(old self)
+
+  // **Talking is never a move.**
+  claim if protocol.parse_speech(line) is not none { @has_same_game(old self) }
+
+  // **In a break, a weaver's `join` puts them in line at once.**
+  claim if protocol.parse_speech(line) is none
+      and protocol.parse_command(line.lower_ascii()) == :join
+      and old @loom.is_between_panels(name) {
+    @loom.is_in_line(name)
+  }
 
   if protocol.parse_speech(line) is some(speech) { return @say(edit tx, name, speech) }
   command = protocol.parse_command(line.lower_ascii())
@@ -120,7 +148,10 @@ fn Hall.must_wait(self, request: Request) -> Bool {
 
 // Call this after any change at the loom, since one that begins a break ends its weavers' waits.
 fn Hall.release_held(edit self, edit tx: Tx) {
-  claim @has_same_players(old self)
+  claim @has_same_players(old self) and @holds_no_return()
+  claim every name: Text {
+    if (old @loom).is_in_line(name) { @loom.is_in_line(name) }
+  }
 
   while @held.find_where(request => not @must_wait(request)) is some(at) {
     request = @held.edit_value(requests => requests.remove(at))
@@ -156,6 +187,8 @@ fn Hall.say(edit self, edit tx: Tx, name: Str, speech: Speech) {
 }
 
 fn Hall.pass_on_talk(edit self, edit tx: Tx) {
+  claim @has_same_players(old self) and @has_same_game(old self)
+
   while @chat.take_next() is some(remark) {
     line = remark.line()
     for name in @outboxes.keys() {

@@ -85,6 +85,8 @@ pub fn Loom.is_weaving(self, name: Str) -> Bool {
 }
 
 pub fn Loom.is_between_panels(self, weaver: Str) -> Bool {
+  claim result == (@is_in_break() and @has_seated(weaver))
+
   not @is_busy() and @current_match is some(current) and current.weavers.has(weaver)
 }
 

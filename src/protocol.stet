@@ -3,8 +3,14 @@ import ./matches { Rounds }
 
 pub const max_name_size = 12
 
+pub spec fn is_plain_word(name: Str) -> Bool {
+  name.size > 0 and every byte in name.bytes { '!' <= byte <= '~' }
+}
+
 // Everyone sees a name, so it mustn't be able to pass for a message or for someone else's.
 pub fn parse_name(line: Str) -> Text? {
+  claim if result is some(name) { is_plain_word(name) }
+
   name = line.trim().lower_ascii()
   if 1 <= name.size <= max_name_size and name.bytes.all(byte => byte is 'a'..='z' | '0'..='9') {
     name
