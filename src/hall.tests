@@ -254,6 +254,24 @@ test "whoever goes, and whenever, nothing is left waiting for them" (events: Lis
   }
 }
 
+// ## Talk
+
+test "whatever I say, the others get one line under my name, or nothing" (bytes: List<u8>) {
+  var tx = Tx.for_test(), hall = hall_with_panel(edit tx)
+  for name in names + ["di"] { _ = hall.take_outbox(name) }
+  text = if each(false, true) { bytes.map(byte => byte % 128) } else { bytes }
+  hall.respond(edit tx, "ann", "say {text.utf8_lossy()}", seed)
+
+  var words = copy text
+  while words.first() is some(' ' | '\t') { _ = words.remove(0) }
+  while words.last() is some(' ' | '\t') { _ = words.pop() }
+  is_heard = words.size > 0 and words.all(byte => 32 <= byte <= 126)
+  for name in ["bob", "cy", "di"] {
+    expect hall.take_outbox(name).text
+      == if is_heard { "ann says: {words.utf8_lossy()}\n" } else { "" }
+  }
+}
+
 // ## Floods of talk
 
 test "when a full hall talks at once, a reader hears everyone within 17 seconds, in order" {

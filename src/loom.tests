@@ -516,6 +516,20 @@ test "whatever happens, the standings are the sums of the verdicts' scores" (
   }
 }
 
+test "whatever happens, no line from the loom looks like talk" (events: List<Event>, seed: u64) {
+  var loom = lined_up(["says"] + names)
+  for event in [Event.typed(0, each(:start, :start_match(1)))] + events + [:whole_panel] {
+    for notice in loom.undergo(event, seed) {
+      text = match notice {
+        :everyone(news) => news
+        :only(_, reply) => reply
+      }
+
+      expect not text.contains(" says:")
+    }
+  }
+}
+
 // The line, the clock and matches as NOTES.md describes them, with no cards.
 type Model {
   line: List<Text> = [],
