@@ -39,10 +39,17 @@ One panel favors some seats, so `match` plays a round: one panel for each of the
 
 Weavers keep their seats for the whole match, and the loom plays for any who are out of the line. If a break runs out with only one of them in line, that one wins by default, and with none the match is abandoned. Afterward, its weavers go to the back of the line.
 
+## Talk
+`say TEXT` sends a line to everyone who has given a name, at any time, whether or not you're in line. TEXT is printable ASCII, and talk isn't kept.
+
+    ann says: Two rounds, anyone?
+
+In a flood, talk waits its turn. A weaver's moves don't wait behind it, and in a break a weaver's `join` doesn't wait for a flood at all.
+
 Nothing is saved, there are no accounts, and connections aren't encrypted.
 
 ## What's proved
-The proofs cover the loom, which is given each command with its sender's name, a tick each second and each disconnection. They're about calls that return, so they don't rule out every panic.
+The proofs cover the loom, which is given each command with its sender's name, a tick each second and each disconnection, and parts of the hall around it. They're about calls that return, so they don't rule out every panic.
 
 **The cloth and the score**
 - A cloth fails exactly when its threads can be split into two groups, with one over the other at every shared crossing, and the groups that are found are such a split. Printing the verdict and the threads' names is only tested.
@@ -64,11 +71,16 @@ The proofs cover the loom, which is given each command with its sender's name, a
 - In a match that's played out, each weaver has each seat equally often.
 - Match points start at 0. Each of the match's panels adds its scores once, as it's finished, for absent weavers too, and nothing else changes them. The winners that are found after the last panel are exactly those with the most points. Printing the standings, their order, and naming a winner are only tested.
 - A break lasts 30 ticks, which nothing restarts. A weaver who is in line can cut it short exactly when another is in line too. When it runs out, the next panel begins if two weavers are in line, and otherwise the match ends. Whether that's by default or abandoned is only tested.
+- In a break, the hall puts a weaver in line as soon as it's given their `join`, and leaves no earlier `join` of theirs waiting. It never tells their connection to stop reading. That the connection then reads on is only tested.
 - A match ends within 220 minutes' worth of ticks, whatever anyone types.
+
+**Talk**
+- A line that's read as `say`, even one that's refused, changes nothing at the loom: no line, card, score or clock. Nor does it add to the flood that `join`, `start` and `match` wait for. Telling `say` from other lines is only tested.
+- What's said is made into one line of printable ASCII, whose first word is the speaker's name, followed by `says:` and the words. That the speaker is whoever typed it, that it reaches everyone once, and that no line from the game looks like it, are only tested.
 
 **Secrets**
 - A panel gives out the motif that was dealt to a seat, and until it's finished, only for that weaver's name.
-- From the start of a panel until the step that finishes it, nothing that the loom addresses to anyone else depends on your motif. That covers every command and refusal, timeouts and disconnections, for every seat, in a match or not (src/secrecy.stet). It starts from the deal, whose random seed `start`, `match` and a tick use for nothing else, and says nothing of timing. That each deal is fresh and random, that each notice reaches only the connections that it's addressed to, and that none is addressed to someone who has gone, are only tested. A panel's motifs differ, so a weaver does know that nobody else has theirs.
+- From the start of a panel until the step that finishes it, nothing that the loom addresses to anyone else depends on your motif, though you may give it away by `say`. That covers every command and refusal, timeouts and disconnections, for every seat, in a match or not (src/secrecy.stet). It starts from the deal, whose random seed `start`, `match` and a tick use for nothing else, and says nothing of timing. That each deal is fresh and random, that each notice reaches only the connections that it's addressed to, and that none is addressed to someone who has gone, are only tested. A panel's motifs differ, so a weaver does know that nobody else has theirs.
 - The hall refuses a name exactly when its holder is still there, or it belongs to a weaver of an unfinished panel or match. A holder is there from entering until their own exit, whatever else happens. That a connection exits as it ends is only tested.
 
 The rest is only tested: all printing, reading names and commands, a connection's limits and ending, the slowing of floods, players who act at once, and a full hall of 500 clients. That a deal has enough cards and motifs is checked as each panel starts.
