@@ -49,7 +49,7 @@ In a flood, talk waits its turn. A weaver's moves don't wait behind it, and in a
 Nothing is saved, there are no accounts, and connections aren't encrypted.
 
 ## What's proved
-The proofs cover the loom, which is given each command with its sender's name, a tick each second and each disconnection, and parts of the hall around it. They're about calls that return, so they don't rule out every panic.
+The proofs cover the *loom*, which keeps the game's rules, and parts of the *hall*, which passes lines between the players and the loom. That the hall gives the loom each command under its sender's name, each disconnection and a *tick* each second is only tested. The proofs don't rule out every crash.
 
 **The cloth and the score**
 - A cloth fails exactly when its threads can be split into two groups, with one over the other at every shared crossing, and the groups that are found are such a split. Printing the verdict and the threads' names is only tested.
@@ -63,24 +63,28 @@ The proofs cover the loom, which is given each command with its sender's name, a
 - A player enters the line, at the back, only by `join`, and drops out only by leaving, disconnecting or running out of time. A match, or a panel outside one, seats the first three. That the line otherwise keeps its order, with a panel's first weaver or a match's weavers going to the back, is only tested.
 
 **The clock**
-- A turn lasts 120 ticks, and only a move restarts the count, so a panel ends within 24 minutes' worth of ticks whatever anyone types. That a tick comes each second, and the warning, are only tested.
+- A turn lasts 120 ticks, and only a move restarts the count, so a panel ends within 24 minutes' worth of ticks whatever anyone types. The warning is only tested.
+- The proofs count ticks, not seconds. The first tick can come at once, so a turn or a break may be up to a second shorter than players are told.
 - The loom never waits for a weaver who is out of the line, and always has a card to play for them.
 
 **Matches**
-- Someone in line can begin a match exactly when the loom is free and at least two are in line, with one round only if over three are. Which reason a refusal gives is only tested.
+- Someone in line can begin a match exactly when the loom is free and at least two are in line. If over three are in line, it can have just one round. Which reason a refusal gives is only tested.
 - In a match that's played out, each weaver has each seat equally often.
 - Match points start at 0. Each of the match's panels adds its scores once, as it's finished, for absent weavers too, and nothing else changes them. The winners that are found after the last panel are exactly those with the most points. Printing the standings, their order, and naming a winner are only tested.
 - A break lasts 30 ticks, which nothing restarts. A weaver who is in line can cut it short exactly when another is in line too. When it runs out, the next panel begins if two weavers are in line, and otherwise the match ends. Whether that's by default or abandoned is only tested.
-- In a break, the hall puts a weaver in line as soon as it's given their `join`, and leaves no earlier `join` of theirs waiting. It never tells their connection to stop reading. That the connection then reads on is only tested.
+- In a break, a weaver is in line as soon as the hall gets their `join`, and the hall never holds up their next line. A `join` of theirs that was already waiting stops waiting, but that it then puts them in line is only tested. So is how soon a line reaches the hall: past 30 lines at once, even a weaver is slowed to 10 a second.
 - A match ends within 220 minutes' worth of ticks, whatever anyone types.
 
 **Talk**
 - A line that's read as `say`, even one that's refused, changes nothing at the loom: no line, card, score or clock. Nor does it add to the flood that `join`, `start` and `match` wait for. Telling `say` from other lines is only tested.
-- What's said is made into one line of printable ASCII, whose first word is the speaker's name, followed by `says:` and the words. That the speaker is whoever typed it, that it reaches everyone once, and that no line from the game looks like it, are only tested.
+- What's said is made into one line of printable ASCII, whose first word is the speaker's name, followed by `says:` and the words. It's only tested that the name and the words are those of whoever typed it, that it reaches everyone once, and that no line from the game looks like it. Talk that's still waiting when its speaker goes is dropped.
 
-**Secrets**
+**Secrets and names**
 - A panel gives out the motif that was dealt to a seat, and until it's finished, only for that weaver's name.
-- From the start of a panel until the step that finishes it, nothing that the loom addresses to anyone else depends on your motif, though you may give it away by `say`. That covers every command and refusal, timeouts and disconnections, for every seat, in a match or not (src/secrecy.stet). It starts from the deal, whose random seed `start`, `match` and a tick use for nothing else, and says nothing of timing. That each deal is fresh and random, that each notice reaches only the connections that it's addressed to, and that none is addressed to someone who has gone, are only tested. A panel's motifs differ, so a weaver does know that nobody else has theirs.
-- The hall refuses a name exactly when its holder is still there, or it belongs to a weaver of an unfinished panel or match. A holder is there from entering until their own exit, whatever else happens. That a connection exits as it ends is only tested.
+- Until a panel is finished, nothing that the loom tells anyone else depends on your motif, whatever is typed and whoever runs out of time or disconnects (src/secrecy.stet). This doesn't cover how long a reply takes, or what you give away by `say`. A panel's motifs differ, so a weaver does know that nobody else has theirs.
+- The loom uses the random number behind a deal for nothing else. It's only tested that each deal is fresh and random, that each message reaches only those it's meant for, and that none is meant for someone who has gone.
+- A name is refused exactly when its holder is still in the hall, or is a weaver of an unfinished panel or match. Your name stays yours until you're out of the hall. That this happens just as your connection ends is only tested.
 
 The rest is only tested: all printing, reading names and commands, a connection's limits and ending, the slowing of floods, players who act at once, and a full hall of 500 clients. That a deal has enough cards and motifs is checked as each panel starts.
+
+It isn't proved that a flood can't get you disconnected. On a server that's short of CPU, it can (REVIEWS.md).
