@@ -26,3 +26,26 @@ I saw each of these. All but the last are as NOTES.md says, but they could hurt 
 - Odd names (blank, 12 and 13 long, `GET`, `quit`), control bytes and bad UTF-8 in `say`, lines of 256 and 257 bytes, and input that's piped in and half closed.
 - A minute's silence at the name prompt, a line left unfinished for five minutes while others talk, and a shutdown in a panel followed by a restart.
 - The ticket's case 7, and full halls flooding `join`, `leave`, `start`, `say`, `help`, `who`, `look` and `try`, also while reconnecting. Another player's reply never took over 0.03 s.
+
+## 2027-01-09, a second review, at 7b3803f
+One new bug. The code hasn't changed since the review above, so its two are still open. I found nothing wrong in a match's seats, points or ending, or in who is told what.
+
+### Bugs
+1. **When a crowd stops reading, a flood can hold a weaver's `join` past the end of a break.** This is on a whole core.
+   - Input: ann and bob begin a match. 455 others give names, and then neither type nor read. 38 more read everything, and each types 10 lines a second: 24 type `join` and `leave` in turn, 10 type `say x`, and 4 type `say` with 200 of `x`. After 40 s of that, ann and bob `leave`, which begins the break, and ann types `join`. 27 s into the break, bob sends 20 lines of `say hi` and then `join`. He has typed nothing else in the break, so that's within the 30 lines that he may send at once.
+   - Right answer: bob is in line at once, and `Panel 2 of 2.` follows. NOTES.md says that "a flood never holds back a weaver's `join`", and the ticket that "Nobody who came back in time should lose by default."
+   - What it did: `ann wins the match by default.` in five runs of six. bob's `join` took 2.1 to 3.6 s. The server used all of its core from about 30 s into the flood, and some clients that read everything were sent nothing for 5 to 7 s at a time. In both runs in which the 455 read what they were sent, it used 15% of the core, and the `join` took under 0.1 s.
+   - It depends on the mix. With 430 who don't read, 60 typing `join` and `leave` and the 4 long talkers, just 10 lines of `say hi` lost bob the match in one run of three. The load ends after about a minute, when those who don't read are dropped.
+
+### For the owner to decide
+I saw each of these. They're as NOTES.md says, but they could hurt a player.
+- **Quiet players in line hold up the loom for two minutes each.** Three typed `join` and nothing more, and a fourth who typed `join` and `start` watched for six minutes. At that rate, a stranger's 300 silent connections would hold it for ten hours. Rule 7 says that a player who goes quiet can't hold up the loom.
+- **Silent guests can keep the hall full.** With 500 names given, newcomers got `The hall is full. Goodbye.` throughout the two minutes that I tried, and no limit ends a named guest's silence.
+- **A flood can cost a returning weaver their cards.** In a panel, while 490 others typed `join` and `leave`, bob's `join` waited 2.9 s. ann moved a second after he typed it, and the loom took both of his next cards.
+
+### What else I tried, on the built server
+- 65,000 random commands, arrivals and disconnections on 60 servers, compared with a separate model for each line that each client got, except the threads named in a split. They made 519 matches, of which 290 were played out (2, 3, 4, 6 and 9 panels) and 13 shared, with 425 breaks that ran out and 8 turns that did. That covered seats, standings, the line's order, refusals, held names, motifs, `look`, `who` and 1,200 `try`s. Nothing differed.
+- Some 40 floods with 300 to 490 clients that don't read. No client that did read was cut off.
+- Talk that looks like HTTP, a line sent a byte at a time among others' talk, the longest line split between its `\r` and `\n`, and a byte-order mark or telnet negotiation before a name (each is refused as a bad name).
+- A weaver's half-typed line while newcomers try a full hall, the server paused for 20 s in a break, and a shutdown with 490 clients' talk waiting (all were told goodbye).
+- 20,000 connections that each sent `join`, `start` and `say`, and were reset. Memory didn't grow, and the loom was left free.
