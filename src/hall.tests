@@ -1,3 +1,4 @@
+import sim
 import ./panel
 import ./samples { names }
 
@@ -400,4 +401,40 @@ test "in a break, a watcher's join and a weaver's start still wait for a flood" 
   expect hall.is_holding("cy") and hall.loom.is_between_panels("bob")
   for _ in 0..4 { hall.tick(edit tx, seed) }
   expect hall.take_outbox("cy").text.contains("Panel 2 of 2.") and hall.loom.is_in_line("cy")
+}
+
+// ## The cost of what's waiting
+
+type Unread = Int where 0 <= it <= 70
+type Unsaid = Int where 0 <= it <= 330
+
+const deaf_count = 40
+
+// Returns the bytes that the server allocates for a weaver's act, when each of a crowd has left
+// `unread` KB unread, and `unsaid` more of that weaver's lines are waiting.
+fn cost_of(act: Act, unread: Unread, unsaid: Unsaid) -> Int {
+  with SharedHall = new() {
+    shared_state.change(SharedHall, (hall, tx) => {
+      hall = hall_with_panel(edit tx)
+      hall.make_noise(edit tx)
+      for _ in 0..=unsaid { hall.pester(edit tx, "ann", :talk) }
+      for pest in 0..deaf_count {
+        name = pest_name(pest)
+        expect hall.enter(edit tx, name)
+        _ = hall.take_outbox(name)
+        for _ in 0..unread { hall.tell(edit tx, name, "x".repeat(1_023)) }
+      }
+    })
+
+    sim.bytes_allocated(() => shared_state.change(SharedHall, (hall, tx) => {
+      hall.pester(edit tx, "ann", act)
+    }))
+  }
+}
+
+// A change copies each row that it edits, and every connection waits while it does.
+test "an act costs about the same, however much is waiting" (unread: Unread, unsaid: Unsaid) {
+  act = each(Act.all)
+  expect cost_of(act, unread, 0) <= cost_of(act, 0, 0) + deaf_count * 4_096
+  expect cost_of(act, 0, unsaid) <= cost_of(act, 0, 0) + 4_096
 }
