@@ -28,7 +28,9 @@ pub fn Remark.line(self) -> Text {
 }
 
 // `first_heard` is the number of the first remark after they came.
-data Member { first_heard: Size, waiting: List<Remark> = [] }
+data Member { first_heard: Size, waiting: Queue<Remark> = Queue() }
+
+fn Member.visit_tables(edit self, edit visitor: Visitor) { @waiting.visit(edit visitor) }
 
 pub type Chat {
   members: Table<Text, Member> = Table(),
@@ -42,7 +44,7 @@ pub type Chat {
 pub fn Chat.new() -> Chat { Chat {} }
 
 pub fn Chat.visit_tables(edit self, edit visitor: Visitor) {
-  @members.visit(edit visitor)
+  @members.visit_with_rows(edit visitor, Member.visit_tables)
   @speakers.visit(edit visitor)
 }
 
@@ -67,9 +69,9 @@ pub fn Chat.may_hear(self, name: Str, remark: Remark) -> Bool {
 // Returns false if the speaker has too many remarks waiting.
 pub fn Chat.add(edit self, speaker: Str, words: Words) -> Bool {
   edit member = @members.at_to_edit(speaker)
-  if member.waiting.size >= max_waiting { return false }
+  if member.waiting.size() >= max_waiting { return false }
   if member.waiting.is_empty() { @speakers.push_back(speaker) }
-  member.waiting.push(Remark { speaker, words, number: @remark_count })
+  member.waiting.push_back(Remark { speaker, words, number: @remark_count })
   @remark_count += 1
   true
 }
@@ -81,7 +83,7 @@ pub fn Chat.is_busy(self) -> Bool { @sent_count >= single_lines_per_second }
 pub fn Chat.take_next(edit self) -> Remark? {
   if @sent_size >= talk_per_second { return none }
   speaker = try @speakers.pop_front()
-  remark = @members.at_to_edit(speaker).waiting.remove(0)
+  remark = @members.at_to_edit(speaker).waiting.pop_front() else panic("a speaker has a remark")
   if @is_waiting(speaker) { @speakers.push_back(speaker) }
   @sent_size += remark.line().size
   @sent_count += 1

@@ -4,18 +4,15 @@ import shared_state { SharedState, Table, Tx, Visitor }
 import tasks
 import ./chat { Chat }
 import ./loom { Loom, Notice }
+import ./outbox { Batch, Outbox }
 import ./protocol { Command, Speech }
 
-pub const max_outbox_size = 64 << 10  // A client that falls further behind is disconnected.
 const output_added = tasks.Notify.new()
 
 // Once the loom has sent everyone this many bytes in a second, `join`, `start` and `match` wait for
 // a later one. All its other news follows from those, so a flood is slowed without delaying
 // anyone's move.
 const news_per_second = 8 << 10
-
-// If `is_last` is set, the connection ends once the text has been sent.
-pub data Outbox { text: Text = "", is_last: Bool = false }
 
 data Request { name: Text, command: Command, seed: u64 }
 
@@ -51,7 +48,7 @@ spec fn Hall.has_same_game(self, earlier: Hall) -> Bool {
 pub shared port SharedHall = SharedState<Hall>
 
 fn Hall.visit_tables(edit self, edit visitor: Visitor) {
-  @outboxes.visit(edit visitor)
+  @outboxes.visit_with_rows(edit visitor, Outbox.visit_tables)
   @chat.visit_tables(edit visitor)
 }
 
@@ -67,7 +64,7 @@ pub fn Hall.enter(edit self, edit tx: Tx, name: Str) -> Bool {
   }
 
   if @outboxes.has(name) or @loom.is_weaving(name) { return false }
-  @outboxes.put(name, Outbox {})
+  @outboxes.put(name, Outbox.new())
   @chat.enter(name)
   @tell(edit tx, name, "Welcome, {name}.\n{protocol.help}")
   true
@@ -202,12 +199,12 @@ fn Hall.pass_on_talk(edit self, edit tx: Tx) {
 // This is woken whenever text is added to that player's outbox.
 pub fn output_signal(name: Str) -> tasks.Notify { output_added.derive_from_text(name) }
 
-pub fn Hall.has_output(self, name: Str) -> Bool { @outboxes.at(name).text != "" }
+pub fn Hall.has_output(self, name: Str) -> Bool { not @outboxes.at(name).is_empty() }
 
-pub fn Hall.take_outbox(edit self, name: Str) -> Outbox {
+pub fn Hall.take_outbox(edit self, name: Str) -> Batch {
   claim @has_same_players(old self)
 
-  replace(edit @outboxes.at_to_edit(name), Outbox {})
+  @outboxes.at_to_edit(name).take_batch()
 }
 
 fn Hall.deliver(edit self, edit tx: Tx, notices: [Notice]) {
@@ -225,9 +222,6 @@ fn Hall.deliver(edit self, edit tx: Tx, notices: [Notice]) {
 }
 
 fn Hall.tell(edit self, edit tx: Tx, name: Str, text: Str) {
-  edit outbox = @outboxes.at_to_edit(name)
-  if outbox.is_last { return }
-  outbox.is_last = outbox.text.size + text.size > max_outbox_size
-  outbox.text.add(if outbox.is_last { "You fell too far behind. Goodbye.\n" } else { "{text}\n" })
+  @outboxes.at_to_edit(name).add(text)
   tx.wake_all(output_signal(name))
 }

@@ -76,9 +76,9 @@ test "a client that falls too far behind is cut off" {
   expect hall.enter(edit tx, "ann")
   for _ in 0..100 { hall.tell(edit tx, "ann", "x".repeat(1_000)) }
 
-  outbox = hall.take_outbox("ann")
-  expect outbox.is_last and outbox.text.ends_with("x\nYou fell too far behind. Goodbye.\n")
-  expect outbox.text.size < max_outbox_size + 100
+  batch = hall.take_outbox("ann")
+  expect batch.is_last and batch.text.ends_with("x\nYou fell too far behind. Goodbye.\n")
+  expect batch.text.size < outbox.max_size + 100
 }
 
 // ## Floods
@@ -206,15 +206,16 @@ test "a full hall's busiest second doesn't cut off a reader" {
 
   opening: Act = each(:start, :start_match)
   for _ in 0..50 {
-    is_break = hall.outboxes.at("ann").text.ends_with("when a weaver types start.\n")
+    var unread = copy hall.outboxes.at("ann")
+    is_break = unread.take_batch().text.ends_with("when a weaver types start.\n")
     if is_break { hall.pester(edit tx, pest_name(0), :start) }
     hall.pester(edit tx, pest_name(100), opening)
     for pest in 0..20 { hall.pester(edit tx, pest_name(pest), :move) }
   }
 
   for pest in reverse 0..499 { hall.pester(edit tx, pest_name(pest), :leave) }
-  outbox = hall.take_outbox("ann")
-  expect outbox.text.contains("The panel is cut") and not outbox.is_last
+  batch = hall.take_outbox("ann")
+  expect batch.text.contains("The panel is cut") and not batch.is_last
 }
 
 // A stranger uses up this second's share of talk, and goes.

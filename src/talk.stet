@@ -5,6 +5,7 @@ import shared_state
 import tasks
 import server/listener
 import ./hall { SharedHall }
+import ./outbox
 import ./protocol
 
 const max_line_size = 256
@@ -15,7 +16,7 @@ const pace = BucketLimit { n: 10, per: 1s, burst: 30 }
 pub const options: listener.Options = listener.Options {
   max_connections: 500,
   files_per_connection: 0,
-  memory_per_connection: 3 * hall.max_outbox_size,
+  memory_per_connection: 3 * outbox.max_size,
   request_read_timeout: 5m,
   shutdown_timeout: 4s,
 }
@@ -39,9 +40,9 @@ pub fn handle_connection(edit connection: listener.Connection) {
   guest = admit(edit connection, edit allowance) else return
   connection.idle_timeout = forever  // A guest may only watch. TCP keepalive drops a dead one.
   loop {
-    outbox = shared_state.change(SharedHall, (state, _) => state.take_outbox(guest.name))
-    connection.send(outbox.text)
-    if outbox.is_last { return }
+    batch = shared_state.change(SharedHall, (state, _) => state.take_outbox(guest.name))
+    connection.send(batch.text)
+    if batch.is_last { return }
 
     connection.mark_idle()
     signal = hall.output_signal(guest.name)
