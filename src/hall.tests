@@ -132,6 +132,35 @@ test "whatever others do, someone who reads once a second isn't cut off" (rushes
   }
 }
 
+// Returns all that's waiting for a client that accepts text as fast as it's sent.
+fn Hall.send_all(edit self, name: Str) -> Text {
+  var text = ""
+  while @has_output(name) { text.add(@take_outbox(name).text) }
+  text
+}
+
+type Lateness = Int where 1 <= it <= 12
+
+test "however late the server gets round to a reader, they miss nothing" (
+  rush: Rush,
+  seconds: Lateness,
+) {
+  var hall = Hall {}, tx = Tx.for_test(), told_to_bob = ""
+  for name in ["ann", "bob"] {
+    expect hall.enter(edit tx, name)
+    _ = hall.send_all(name)
+  }
+
+  for _ in 0..seconds {
+    hall.undergo(edit tx, rush)
+    told_to_bob.add(hall.send_all("bob"))
+  }
+
+  told_to_ann = hall.send_all("ann")
+  expect told_to_ann.size == told_to_bob.size
+  expect told_to_ann == told_to_bob
+}
+
 // Enters 499 pests, who all type `line`.
 fn Hall.fill(edit self, edit tx: Tx, line: Str) {
   for pest in 0..499 {
