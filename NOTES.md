@@ -12,7 +12,7 @@
 5. Nobody else learns my motif before its panel is finished.
 6. Nobody moves out of turn, or weaves a card that they didn't draft.
 7. A player who leaves or goes quiet can't hold up the loom.
-8. Nothing that others type gets me disconnected, if I read what I'm sent each second.
+8. Nothing that others type gets me disconnected, if I read what I'm sent each second, however busy the machine is.
 9. In a match that's played out, each weaver has each seat equally often.
 10. My match points are always exactly the sum of my scores in its finished panels.
 11. Every match ends and frees the loom, whatever anyone types or fails to type.
@@ -34,6 +34,7 @@
 - A weaver who disconnects can't return to that panel or match, and their name stays taken until it ends.
 - A name is 1 to 12 of a-z and 0-9. Names and commands ignore case.
 - A connection is closed for a bad name, a minute's silence before giving one, a line over 256 bytes or unfinished after five minutes, falling 64 KB behind, or accepting none of its waiting text for a minute. A mistyped command doesn't close it.
+- A client falls behind only while its socket has no room, so text that's waiting for a busy server doesn't count. Clients that don't read hold up nobody else.
 - The hall holds 500 connections. When it's full, a newcomer may take the place of one that has sent no line, and from three quarters full, an Internet address that has half the places gets no more.
 - Each connection may send 30 lines at once, and is then slowed to 10 a second. A try at a taken name counts as one.
 - Once the game has announced 8 KB to everyone in a second, `join`, `start` and `match` wait their turn for a later second, and so do that player's next lines. That's about four seconds if a full hall joins at once. Nobody else's move waits.

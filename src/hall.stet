@@ -207,6 +207,13 @@ pub fn Hall.take_outbox(edit self, name: Str) -> Batch {
   @outboxes.at_to_edit(name).take_batch()
 }
 
+// Call this when the player's socket has no room for their text, and again once it has taken it.
+pub fn Hall.set_stalled(edit self, name: Str, is_stalled: Bool) {
+  claim @has_same_players(old self)
+
+  @outboxes.at_to_edit(name).set_stalled(is_stalled)
+}
+
 fn Hall.deliver(edit self, edit tx: Tx, notices: [Notice]) {
   claim @has_same_players(old self)
 

@@ -74,11 +74,28 @@ test "a motif reaches only its own weaver's outbox" {
 test "a client that falls too far behind is cut off" {
   var hall = Hall {}, tx = Tx.for_test()
   expect hall.enter(edit tx, "ann")
+  hall.set_stalled("ann", true)
+  _ = hall.take_outbox("ann")
   for _ in 0..100 { hall.tell(edit tx, "ann", "x".repeat(1_000)) }
 
   batch = hall.take_outbox("ann")
-  expect batch.is_last and batch.text.ends_with("x\nYou fell too far behind. Goodbye.\n")
-  expect batch.text.size < outbox.max_size + 100
+  expect batch.is_last
+  expect batch.text == "{"x".repeat(1_000)}\n".repeat(65) + "You fell too far behind. Goodbye.\n"
+}
+
+test "a client's earlier stalls don't count against it, and nor does the server's backlog" {
+  var hall = Hall {}, tx = Tx.for_test()
+  expect hall.enter(edit tx, "ann")
+  for _ in 0..200 { hall.tell(edit tx, "ann", "x".repeat(1_000)) }
+  for _ in 0..10 {
+    batch = hall.take_outbox("ann")
+    expect not batch.is_last and batch.text.size < 70_000
+    hall.set_stalled("ann", true)
+    for _ in 0..60 { hall.tell(edit tx, "ann", "x".repeat(1_000)) }
+    hall.set_stalled("ann", false)
+  }
+
+  expect not hall.send_all("ann").contains("Goodbye")
 }
 
 // ## Floods
@@ -127,8 +144,9 @@ test "whatever others do, someone who reads once a second isn't cut off" (rushes
   var hall = Hall {}, tx = Tx.for_test()
   expect hall.enter(edit tx, "ann")
   for rush in rushes {
+    hall.set_stalled("ann", true)  // At worst, her socket is full until she next reads.
     hall.undergo(edit tx, rush)
-    expect not hall.take_outbox("ann").is_last
+    expect not hall.take_outbox("ann").is_last and not hall.has_output("ann")
   }
 }
 
@@ -225,6 +243,7 @@ test "a full hall's busiest second doesn't cut off a reader" {
   hall.fill(edit tx, "join")
   for _ in 0..5 { hall.tick(edit tx, seed) }
   _ = hall.take_outbox("ann")
+  hall.set_stalled("ann", true)
 
   // The line is churned, panels are woven with the whole line in their verdicts, and all leave.
   // Many talk too.
@@ -244,7 +263,9 @@ test "a full hall's busiest second doesn't cut off a reader" {
 
   for pest in reverse 0..499 { hall.pester(edit tx, pest_name(pest), :leave) }
   batch = hall.take_outbox("ann")
-  expect batch.text.contains("The panel is cut") and not batch.is_last
+  expect batch.text.contains("The panel is cut")
+    and not batch.is_last
+    and not hall.has_output("ann")
 }
 
 // A stranger uses up this second's share of talk, and goes.
@@ -452,6 +473,7 @@ fn cost_of(act: Act, unread: Unread, unsaid: Unsaid) -> Int {
         name = pest_name(pest)
         expect hall.enter(edit tx, name)
         _ = hall.take_outbox(name)
+        hall.set_stalled(name, true)
         for _ in 0..unread { hall.tell(edit tx, name, "x".repeat(1_023)) }
       }
     })

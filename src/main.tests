@@ -263,6 +263,30 @@ test "a client that stops reading holds nobody up, and is cut off" {
   })
 }
 
+test "a client that pauses until its socket is full, but not for too long, misses nothing" {
+  with_server(() => {
+    for name in ["ann", "bob", "cy"] { enter(name) }
+    for _ in 0..2 {
+      var told_to_cy = ""
+      while told_to_cy.size < 100_000 {
+        _ = run_solo_panel("bob")
+        told_to_cy.add(receive("cy"))
+      }
+
+      expect receive("ann") == told_to_cy
+    }
+  })
+}
+
+test "lines that are sent along with a name are answered in order" {
+  with_server(() => {
+    enter("ann")
+    reply = send("bob", "ann\nbob\nwho")
+    expect reply.contains("your name?\nThat name is taken. Try another.\nWelcome, bob.\n")
+    expect reply.ends_with("  help, quit\nNobody is in line.\n")
+  })
+}
+
 test "a stranger who keeps reconnecting can't flood out a watcher" {
   with_server(() => {
     enter("ann")

@@ -16,9 +16,11 @@ const pace = BucketLimit { n: 10, per: 1s, burst: 30 }
 pub const options: listener.Options = listener.Options {
   max_connections: 500,
   files_per_connection: 0,
-  memory_per_connection: 3 * outbox.max_size,
+  memory_per_connection: 3 * outbox.max_behind,
   request_read_timeout: 5m,
   shutdown_timeout: 4s,
+  // Otherwise a busy server takes its typists one after another, and the last waits many seconds.
+  queues_new_callers: false,
 }
 
 // However a connection ends, its Guest is dropped, which takes the player out of the hall.
@@ -41,13 +43,12 @@ pub fn handle_connection(edit connection: listener.Connection) {
   connection.idle_timeout = forever  // A guest may only watch. TCP keepalive drops a dead one.
   loop {
     batch = shared_state.change(SharedHall, (state, _) => state.take_outbox(guest.name))
-    connection.send(batch.text)
+    send_to(edit connection, guest, batch.text)
     if batch.is_last { return }
 
     connection.mark_idle()
     signal = hall.output_signal(guest.name)
     if shared_state.read(SharedHall, state => state.is_holding(guest.name)) {
-      connection.flush()
       _ = connection.wait_for(signal, forever, () => has_output(guest))
       continue
     }
@@ -57,10 +58,22 @@ pub fn handle_connection(edit connection: listener.Connection) {
 
     typed = line.utf8_lossy()
     if typed.trim().is_empty() { continue }
-    if typed.trim().lower_ascii() == "quit" { return connection.send("Goodbye.\n") }
+    if typed.trim().lower_ascii() == "quit" { return send_to(edit connection, guest, "Goodbye.\n") }
     seed = fresh_seed()
     shared_state.change(SharedHall, (state, tx) => state.respond(edit tx, guest.name, typed, seed))
   }
+}
+
+// Send a guest's text only this way, since their outbox is limited only while it knows of a stall.
+fn send_to(edit connection: listener.Connection, guest: Guest, text: Str) {
+  if text.is_empty() { return }
+  sent_size = if Net.write_some(connection.socket, text) is :sent(size) { size } else { 0 }
+  if sent_size == text.size { return }
+
+  shared_state.change(SharedHall, (state, _) => state.set_stalled(guest.name, true))
+  connection.send(text.bytes[sent_size..])
+  connection.flush()
+  shared_state.change(SharedHall, (state, _) => state.set_stalled(guest.name, false))
 }
 
 // Returns none after a line that isn't a name, since the client may speak some other protocol.
@@ -73,6 +86,7 @@ fn admit(edit connection: listener.Connection, edit allowance: Bucket) -> Guest?
       return none
     }
 
+    connection.flush()  // `send_to` would overtake any text that the connection has held back.
     if shared_state.change(SharedHall, (state, tx) => state.enter(edit tx, name)) {
       return Guest { name }
     }
