@@ -692,3 +692,46 @@ test "a server that wakes late for each second doesn't lengthen a turn" {
     expect_on_time("ann", "You have 20 seconds left.\n", start, 100_000)
   })
 }
+
+// ## Whole turns and breaks
+
+// Sends these lines, waits for `text`, and returns the time when it arrived.
+fn time_of(name: Str, lines: Str, text: Str) -> Int {
+  expect write_bytes_until(name, lines, 3m, reply => reply.bytes().contains(text))
+    .bytes()
+    .contains(text)
+  checkpoint().at - 100
+}
+
+// Waits until it's that many milliseconds past a whole second, counted from `start`.
+fn wait_for_phase(start: Int, phase: Int) {
+  wait(Duration.from_ms((start + phase - checkpoint().at).floor_mod(1_000)))
+}
+
+test "a weaver who is back in a break's last half second plays on" {
+  phase = each(100, 500, 900)
+  with_server(() => {
+    listening = checkpoint().at
+    line_up(["ann", "bob"])
+    _ = send("ann", "match\nleave")
+    wait_for_phase(listening, phase)
+    verdict = time_of("bob", "leave\n", "The next panel begins in 30 seconds")
+    _ = send("ann", "join")
+    wait_until(verdict, 29_500)
+    expect send("bob", "join").contains("bob is number 2 in line. A match is under way.")
+    expect 30_000 <= time_of("bob", "", "Panel 2 of 2.") - verdict <= 31_000
+  })
+}
+
+test "a turn that begins late in a second is still whole" {
+  with_server(() => {
+    listening = checkpoint().at
+    line_up(["ann"])
+    wait_for_phase(listening, 900)
+    begun = time_of("ann", "start\n", "It's ann's turn")
+    warned = time_of("ann", "", "You have 20 seconds left.")
+    ended = time_of("ann", "", "ann ran out of time")
+    expect 100_000 <= warned - begun <= 101_000
+    expect 120_000 <= ended - begun <= 121_000 and ended - warned >= 20_000
+  })
+}
