@@ -735,3 +735,75 @@ test "a turn that begins late in a second is still whole" {
     expect 120_000 <= ended - begun <= 121_000 and ended - warned >= 20_000
   })
 }
+
+type Phase = Int where 0 <= it < 1_000
+type Milliseconds = Int where 0 <= it <= 3_000
+
+// The server stands still for `length`, beginning `lead` before something is due.
+data Stall { lead: Milliseconds, length: Milliseconds }
+
+// Returns when bob gets `text`, which he was told to expect at `due`. It may never be early, and
+// it may be over a second late only after a stall.
+fn expect_at(due: Int, text: Str, stall: Stall?) -> Int {
+  if stall is some(Stall { lead, length }) {
+    wait_until(due, -lead)
+    scenarios.main_host().pause(Duration.from_ms(length))
+  }
+
+  arrived = time_of("bob", "", text)
+  expect arrived >= due
+  if stall is none { expect arrived <= due + 1_000 }
+  arrived
+}
+
+type Handover = move | leave | hang_up | timeout | end_of_break | start_in_break
+
+// Makes it bob's turn in a match's panel, and returns when he was told.
+fn hand_to_bob(handover: Handover, phase: Phase, stall: Stall?) -> Int {
+  line_up(["ann", "bob"])
+  card = cards_on_offer(send("ann", "match"))[0]
+  wait(Duration.from_ms(phase))
+  match handover {
+    :move => time_of("ann", "take {card}\n", "It's bob's turn")
+    :leave => time_of("ann", "leave\n", "It's bob's turn")
+    :hang_up => {
+      close("ann")
+      time_of("bob", "", "It's bob's turn")
+    }
+    :timeout => time_of("bob", "", "It's bob's turn")
+    :end_of_break | :start_in_break => {
+      _ = send("bob", "leave")
+      verdict = time_of("ann", "leave\njoin\n", "The next panel begins in 30 seconds")
+      _ = send("bob", "join")
+      if handover is :start_in_break { return time_of("bob", "start\n", "It's bob's turn") }
+      expect_at(verdict + 30_000, "It's bob's turn", stall)
+    }
+  }
+}
+
+test "however and whenever a turn or a break begins, it lasts as long as players are told" (
+  phase: Phase,
+  stall: Stall?,
+) {
+  handover = each(Handover.all)
+  with_server(() => {
+    begun = hand_to_bob(handover, phase, stall)
+    warned = expect_at(begun + 100_000, "You have 20 seconds left.", stall)
+    ended = expect_at(warned + 20_000, "bob ran out of time", stall)
+    if stall is none { expect ended <= begun + 121_000 }
+  })
+}
+
+type Chatter = Int where 0 <= it < 30
+
+test "a join that's typed in time counts, even if the server stalls past the end of the break" (
+  chatter: Chatter,
+  stall: Stall,
+) {
+  with_server(() => {
+    start = reach_break() - 100
+    wait_until(start, 29_900 - stall.lead)
+    scenarios.main_host().pause(Duration.from_ms(stall.length))
+    _ = time_of("bob", "say hi\n".repeat(chatter) + "join\n", "Panel 2 of 2.")
+  })
+}
