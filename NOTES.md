@@ -18,6 +18,7 @@
 11. Every match ends and frees the loom, whatever anyone types or fails to type.
 12. What I say reaches everyone as one line, under my own name, and can't pass for a line from the game or from another player.
 13. Talking is never a move: it changes no line, card, score or clock.
+14. Unless someone ends it, a break, a turn and the 20 seconds after a warning each last at least as long as I'm told. On a server that keeps up, each lasts at most a second more.
 
 ## Other rules
 - A name and its points last as long as its connection.
@@ -29,6 +30,7 @@
 - The highest score wins a panel, even a failed one, and equal scores share it.
 - Anyone in line may start a panel or a match on a free loom, and nobody has to confirm their place. After a panel that isn't part of a match, its first weaver goes to the back of the line.
 - A turn lasts two minutes, with a warning 20 seconds before the end. A player who runs out of time is taken out of the line. Only a move restarts the clock.
+- If the server stalls, the seconds that it missed aren't counted, and it reads what has arrived before a turn or a break runs out.
 - The loom plays the first card for a weaver who is out of the line. If they're still connected, `join` gives them their turns back, even after they ran out of time.
 - A player keeps their points while they're out of the line, and is still scored for a panel that the loom finished for them.
 - A weaver who disconnects can't return to that panel or match, and their name stays taken until it ends.

@@ -3,11 +3,12 @@
 import shared_state { SharedState, Table, Tx, Visitor }
 import tasks
 import ./chat { Chat }
-import ./loom { Loom, Notice }
+import ./loom { Loom, Notice, Stage }
 import ./outbox { Batch, Outbox }
 import ./protocol { Command, Speech }
 
 const output_added = tasks.Notify.new()
+pub const countdown_begun = tasks.Notify.new()
 
 // Once the loom has sent everyone this many bytes in a second, `join`, `start` and `match` wait for
 // a later one. All its other news follows from those, so a flood is slowed without delaying
@@ -20,7 +21,10 @@ pub type Hall {
   outboxes: Table<Text, Outbox> = Table(),
   // Frozen, so that emptying an outbox doesn't copy it.
   loom: Frozen<Loom> = Frozen.of(Loom.new()),
-  // The loom's bytes to everyone since the last tick. Counting private text could betray a motif.
+  // Each stage at the loom has a new number, so that its seconds are counted from when it began.
+  pub readonly countdown: Size = 0,
+  stage: Stage = Loom.new().stage(),
+  // The loom's bytes to everyone in this second. Counting private text could betray a motif.
   news_size: Size = 0,
   held: Frozen<List<Request>> = Frozen.of([]),  // The commands that are waiting, oldest first.
   chat: Chat = Chat.new(),
@@ -42,7 +46,10 @@ spec fn Hall.has_same_players(self, earlier: Hall) -> Bool {
 }
 
 spec fn Hall.has_same_game(self, earlier: Hall) -> Bool {
-  identical(@loom, earlier.loom) and @held == earlier.held and @news_size == earlier.news_size
+  identical(@loom, earlier.loom)
+    and @countdown == earlier.countdown
+    and @held == earlier.held
+    and @news_size == earlier.news_size
 }
 
 pub shared port SharedHall = SharedState<Hall>
@@ -122,12 +129,23 @@ pub fn Hall.respond(edit self, edit tx: Tx, name: Str, line: Str, seed: u64) {
   }
 }
 
-pub fn Hall.tick(edit self, edit tx: Tx, seed: u64) {
+pub fn Hall.is_in_last_second(self) -> Bool { @loom.is_in_last_second() }
+
+// Call this as each second of that countdown ends.
+pub fn Hall.count_down(edit self, edit tx: Tx, countdown: Size, seed: u64) {
+  claim @has_same_players(old self)
+
+  if countdown != @countdown { return }
+  notices = @loom.edit_value(current => current.tick(seed))
+  @deliver(edit tx, notices)
+  @release_held(edit tx)
+}
+
+// Call this once a second, to let out more of a flood.
+pub fn Hall.begin_second(edit self, edit tx: Tx) {
   claim @has_same_players(old self)
 
   @news_size = 0
-  notices = @loom.edit_value(current => current.tick(seed))
-  @deliver(edit tx, notices)
   @release_held(edit tx)
   @chat.begin_second()
   @pass_on_talk(edit tx)
@@ -214,8 +232,15 @@ pub fn Hall.set_stalled(edit self, name: Str, is_stalled: Bool) {
   @outboxes.at_to_edit(name).set_stalled(is_stalled)
 }
 
+// Call this with the result of each change at the loom.
 fn Hall.deliver(edit self, edit tx: Tx, notices: [Notice]) {
   claim @has_same_players(old self)
+
+  if @loom.stage() != @stage {
+    @stage = @loom.stage()
+    @countdown += 1
+    tx.wake_all(countdown_begun)
+  }
 
   for notice in notices {
     match notice {

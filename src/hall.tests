@@ -4,6 +4,12 @@ import ./samples { names }
 
 const seed: u64 = 7
 
+// A second passes on both clocks.
+fn Hall.tick(edit self, edit tx: Tx, seed_for_deal: u64) {
+  @count_down(edit tx, @countdown, seed_for_deal)
+  @begin_second(edit tx)
+}
+
 // The three weavers have started a panel, and di is watching.
 fn hall_with_panel(edit tx: Tx) -> Hall {
   var hall = Hall {}

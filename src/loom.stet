@@ -92,6 +92,21 @@ pub fn Loom.is_between_panels(self, weaver: Str) -> Bool {
 
 pub fn Loom.is_in_line(self, name: Str) -> Bool { @line.has(name) }
 
+// This changes just when players are told how long they have: as a turn or a break begins, and at
+// the warning. It also does as the loom comes free after a panel.
+pub data Stage { moves_made: Int?, is_warned: Bool }
+
+pub fn Loom.stage(self) -> Stage {
+  Stage {
+    moves_made: @latest.map(game => game.cards_drafted + game.fabric.rows.size),
+    is_warned: @is_busy() and @seconds_left <= warning_seconds,
+  }
+}
+
+pub fn Loom.is_in_last_second(self) -> Bool {
+  (@is_busy() or @current_match is not none) and @seconds_left == 1
+}
+
 // `seed` decides the deal, if this command starts a panel.
 pub fn Loom.run(edit self, name: Str, command: Command, seed: u64) -> List<Notice> fails Refusal {
   claim if fails { identical(self, old self) }

@@ -573,11 +573,10 @@ fn wait_until(start: Int, elapsed: Int) {
   wait(Duration.from_ms(start + elapsed - checkpoint().at))
 }
 
-// Expects `line` to be the next thing that arrives, in the second that ends `due` ms after `start`.
-// A reply is returned 100 ms after it arrives.
+// Expects `line` to be the next thing that arrives, in the second from `due` ms after `start`.
 fn expect_on_time(name: Str, line: Str, start: Int, due: Int) {
   expect write_bytes(name, "", 2m).bytes().starts_with(line)
-  expect due - 1_000 <= checkpoint().at - start <= due + 100
+  expect due <= checkpoint().at - start <= due + 1_000
 }
 
 test "talk in a panel takes no card, and doesn't restart the clock" {
@@ -676,7 +675,7 @@ test "a weaver who is back just in time is in line at once, though 490 others fl
       seen.add(receive("bob"))
     }
 
-    expect 29_000 <= checkpoint().at - start <= 30_100
+    expect 30_000 <= checkpoint().at - start <= 31_000
   })
 }
 

@@ -37,6 +37,12 @@ fn has_output(guest: Guest) -> Bool {
 // Each command and each second gets its own, since either may deal a panel.
 pub fn fresh_seed() -> u64 { Random.bytes(8).load_le64(0) }
 
+// Lets every connection get through a whole burst of lines, so that one that was typed in time
+// isn't beaten by the clock. Connections run during each sleep, so a slow server takes longer.
+pub fn catch_up() {
+  for _ in 0..2 * pace.burst { _ = tasks.sleep(1ms) }
+}
+
 pub fn handle_connection(edit connection: listener.Connection) {
   var allowance = Bucket.full(pace, Clock.monotonic())
   guest = admit(edit connection, edit allowance) else return

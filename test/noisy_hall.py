@@ -67,7 +67,7 @@ try:
     while "Panel 2 of 2." not in ann.seen and "the match by default" not in ann.seen:
         ann.read()
     elapsed = time.monotonic() - start
-    assert "\nPanel 2 of 2.\n" in ann.seen and 28.5 < elapsed < 30.5, (elapsed, ann.seen[-200:])
+    assert "\nPanel 2 of 2.\n" in ann.seen and 30 <= elapsed <= 31, (elapsed, ann.seen[-200:])
     assert f" says: {LONGEST}\n" in ann.seen
     for client in crowd:
         client.catch_up()

@@ -1,0 +1,47 @@
+// The hall's two clocks. One measures out a flood, and the other times turns and breaks.
+import shared_state
+import tasks
+import ./hall { SharedHall }
+import ./talk
+
+// Each countdown gets this much extra, since players are told of it a little after it begins.
+// A turn has two, before and after its warning, and they have to fit in a second with `catch_up`.
+const grace = 250ms
+
+// The time that a tick takes comes out of the next wait, so that a flood can't stretch the seconds.
+// Those that are missed in a longer stall aren't made up, since nobody could move in them.
+fn next_due(due: MonotonicTime) -> MonotonicTime { max(due + 1s, Clock.monotonic()) }
+
+fn run_flood_clock() {
+  var due = Clock.monotonic() + 1s
+  while tasks.sleep(due - Clock.monotonic()) is :woke {
+    shared_state.change(SharedHall, (state, tx) => state.begin_second(edit tx))
+    due = next_due(due)
+  }
+}
+
+fn current_countdown() -> Size { shared_state.read(SharedHall, state => state.countdown) }
+
+// Gives the loom a tick for each whole second from now, until another countdown begins.
+fn run_countdown() {
+  countdown = current_countdown()
+  var due = Clock.monotonic() + grace + 1s
+  loop {
+    is_over = hall.countdown_begun.wait_until(
+      due - Clock.monotonic(),
+      () => current_countdown() != countdown,
+    )
+    if is_over or tasks.is_canceled() { return }
+
+    if shared_state.read(SharedHall, state => state.is_in_last_second()) { talk.catch_up() }
+    seed = talk.fresh_seed()
+    shared_state.change(SharedHall, (state, tx) => state.count_down(edit tx, countdown, seed))
+    due = next_due(due)
+  }
+}
+
+fn run_turn_clock() {
+  while not tasks.is_canceled() { run_countdown() }
+}
+
+pub fn run() { _ = tasks.all(run_flood_clock, run_turn_clock) }
