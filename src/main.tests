@@ -556,15 +556,35 @@ test "words that look like the game's are only talk" {
   })
 }
 
-test "talk may fill a line, and no more" {
+test "padding can't put the game's words at the start of a row" {
+  (spaces, extra) = each((68, ""), (69, " "))
+  with_server(() => {
+    for name in ["ann", "bob"] { enter(name) }
+    heard = "ann says: hi{" ".repeat(68)}\nann says: {extra}bob wins the match.\n"
+    expect send("ann", "say hi{" ".repeat(spaces)}bob wins the match.") == heard
+    expect receive("bob") == heard
+  })
+}
+
+// Has the speaker say a run of x, and expects it in lines of these sizes.
+fn expect_pieces(speaker: Str, sizes: [Size], ending: Str) {
+  heard = sizes.map(size => "{speaker} says: {"x".repeat(size)}\n").join("")
+  expect send(speaker, "say {"x".repeat(sizes.sum())}{ending}") == heard
+  expect receive("bob") == heard
+}
+
+test "talk may fill a typed line, and no more, and goes out in lines of 80" {
   ending = each("", "\r")
   with_server(() => {
     for name in ["ann", "bob"] { enter(name) }
-    text = "x".repeat(252)
-    expect send("ann", "say {text}{ending}") == "ann says: {text}\n"
-    expect receive("bob") == "ann says: {text}\n"
-    expect send("ann", "say {text}x{ending}") == "That line is too long. Goodbye.\n"
+    expect_pieces("ann", [70], ending)
+    expect_pieces("ann", [70, 1], ending)
+    expect_pieces("ann", [70, 70, 70, 42], ending)
+    expect send("ann", "say {"x".repeat(253)}{ending}") == "That line is too long. Goodbye.\n"
     expect receive("bob") == ""
+
+    enter("abcdefghijkl")
+    expect_pieces("abcdefghijkl", [61, 61, 61, 61, 8], ending)
   })
 }
 
