@@ -330,6 +330,33 @@ test "whatever I say, the others get one line under my name, or nothing" (bytes:
   }
 }
 
+type NameSize = Int where 1 <= it <= 12
+type Printable = u8 where ' ' <= it <= '~'
+type RunSize = Int where 0 <= it <= 62
+
+test "each row of talk on a terminal begins with the speaker's name, and no word is changed" (
+  name_size: NameSize,
+  runs: [(Printable, RunSize); 4],
+) {
+  var hall = Hall {}, tx = Tx.for_test()
+  speaker = "a".repeat(name_size)
+  for name in [speaker[..], "bob"] { expect hall.enter(edit tx, name) }
+  _ = hall.take_outbox("bob")
+  words = "<{runs.map(((byte, size)) => "{Char(byte)}".repeat(size)).join("")}>"
+  hall.respond(edit tx, speaker, "say {words}", seed)
+
+  var shown = ""
+  for line in hall.take_outbox("bob").text.lines() {
+    for row in line.bytes.chunks(80) {
+      expect row.starts_with("{speaker} says: ")
+      shown.add(row[name_size + 7..].utf8_lossy())
+      expect row.size == 80 or shown == words
+    }
+  }
+
+  expect shown == words
+}
+
 // ## Floods of talk
 
 test "when a full hall talks at once, a reader hears everyone within 17 seconds, in order" {
