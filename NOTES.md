@@ -1,8 +1,7 @@
 # Notes
 
 ## Open questions
-- May talk wait in a flood? The ticket doesn't say, but sending it all at once would break rule 8, so it waits its turn. With all 500 typing the longest line, a turn comes about every 17 seconds.
-- May a weaver's `say` be refused once 330 of their lines are waiting? It is, though the ticket gives no such limit. Otherwise either their moves and `join` would wait behind their talk, or it would pile up without end.
+None.
 
 ## Rules that must always hold
 1. A panel fails exactly when its threads can be split into two groups, with one lying over the other at every shared crossing.
@@ -16,7 +15,7 @@
 9. In a match that's played out, each weaver has each seat equally often.
 10. My match points are always exactly the sum of my scores in its finished panels.
 11. Every match ends and frees the loom, whatever anyone types or fails to type.
-12. What I say reaches everyone as one line, under my own name, and can't pass for a line from the game or from another player.
+12. What I say reaches everyone under my own name, and can't pass for a line from the game or from another player. Every row of talk on an 80-column terminal begins with its speaker's name.
 13. Talking is never a move: it changes no line, card, score or clock.
 14. Unless someone ends it, a break, a turn and the 20 seconds after a warning each last at least as long as I'm told. On a server that keeps up, each lasts at most a second more.
 
@@ -55,6 +54,7 @@
 ## Talk
 - Anyone who has given a name may `say TEXT` at any time, and everyone who has given one gets `ann says: TEXT`.
 - TEXT keeps its capitals and inner spaces, and loses the spaces and tabs at both ends. It has to be printable ASCII, so a stray carriage return or form feed is refused even at an end.
-- Talk has its own 8 KB a second, so it never uses up the game's. Beyond that it waits, and speakers take turns, a line each. After 100 lines in a second, the rest wait to go out together at the next. A refusal doesn't wait.
+- Talk that doesn't fit in 80 characters, counting `ann says: `, fills a line to exactly 80, even within a word, and goes on in lines that begin the same way. No character is dropped or added. The pieces go out together, and count as one line below, though all their bytes count.
+- Talk has its own 8 KB a second, so it never uses up the game's. Beyond that it waits, and speakers take turns, a line each. With all 500 typing the longest line, a turn comes about every 21 seconds. After 100 lines in a second, the rest wait to go out together at the next. A refusal doesn't wait.
 - A player's next lines wait behind their talk, unless they're a weaver in the panel or match. A weaver may have 330 lines of talk waiting, and after that gets `Too much of your talk is waiting. Try again later.`
 - Talk isn't kept. A line that waits reaches only those who were here when the server read it, and it's dropped if its speaker goes first.

@@ -2,12 +2,15 @@
 import shared_state { Queue, Table, Visitor }
 import ./protocol { Words }
 
+// A longer line would wrap on a terminal, and its second row could pass for anything.
+const row_size = 80
+
 // Once this many bytes of talk have gone out in a second, the rest waits for a later one.
 const talk_per_second = 8 << 10
 
-// A line that goes out by itself costs a write to every connection, however short it is. With many
-// more than this in a second, the server falls so far behind that it cuts off prompt readers.
-const single_lines_per_second = 100
+// A remark that goes out by itself costs a write to every connection, however short it is. With
+// many more than this in a second, the server falls behind.
+const single_remarks_per_second = 100
 
 // This is all that a connection's pace lets through in a whole break.
 const max_waiting = 330
@@ -15,17 +18,39 @@ const max_waiting = 330
 // Remarks are numbered in the order that they were made.
 pub data Remark { speaker: Text, words: Words, number: Size }
 
-pub fn Remark.line(self) -> Text {
-  // **Whatever the words are, it's one printable line, whose first word is the speaker's name.**
+// Long words fill a line, and go on in the next.
+pub fn Remark.lines(self) -> List<Text> {
+  require @speaker.size <= protocol.max_name_size
+
+  // **Whatever the words are, each line fits in a row, and begins with the speaker's name.**
+  spec heading = @speaker.bytes + " says: ".bytes
+  claim every line in result { line.size <= 80 and line.bytes.starts_with(heading) }
   claim if protocol.is_plain_word(@speaker) {
-    every byte in result.bytes { ' ' <= byte <= '~' }
+    every line in result {
+      line.bytes.find(' ') == @speaker.size and every byte in line.bytes { ' ' <= byte <= '~' }
+    }
   }
 
-  claim if protocol.is_plain_word(@speaker) { result.bytes.find(' ') == @speaker.size }
-  claim result.bytes == @speaker.bytes + " says: ".bytes + @words.bytes
+  // No character is dropped or added, and only the last line may be short.
+  claim result.flat_map(line => line.bytes[heading.size..]) == @words.bytes
+  claim every at in 0..result.size - 1 { result[at].size == 80 }
 
-  "{@speaker} says: {@words}"
+  prefix = "{@speaker} says: "
+  var lines = List<Text>(), start = 0
+  while start < @words.size {
+    invariant every at, line in lines {
+      line.size == 80 or (at == lines.size - 1 and start == @words.size)
+    }
+
+    end = min(start + row_size - prefix.size, @words.size)
+    lines.push("{prefix}{@words[start..end]}")
+    start = end
+  }
+
+  lines
 }
+
+pub fn Remark.text(self) -> Text { @lines().join("\n") }
 
 // `first_heard` is the number of the first remark after they came.
 data Member { first_heard: Size, waiting: Queue<Remark> = Queue() }
@@ -34,9 +59,9 @@ fn Member.visit_tables(edit self, edit visitor: Visitor) { @waiting.visit(edit v
 
 pub type Chat {
   members: Table<Text, Member> = Table(),
-  speakers: Queue<Text> = Queue(),  // Those with remarks waiting. They take turns, a line each.
+  speakers: Queue<Text> = Queue(),  // Those with remarks waiting. They take turns, one each.
   remark_count: Size = 0,
-  // The bytes and the lines that have gone out this second.
+  // The bytes and the remarks that have gone out this second.
   sent_size: Size = 0,
   sent_count: Size = 0,
 }
@@ -77,7 +102,7 @@ pub fn Chat.add(edit self, speaker: Str, words: Words) -> Bool {
 }
 
 // While this is true, leave talk to go out together as the next second begins.
-pub fn Chat.is_busy(self) -> Bool { @sent_count >= single_lines_per_second }
+pub fn Chat.is_busy(self) -> Bool { @sent_count >= single_remarks_per_second }
 
 // Returns none if nothing is waiting, or this second has had its share.
 pub fn Chat.take_next(edit self) -> Remark? {
@@ -85,7 +110,7 @@ pub fn Chat.take_next(edit self) -> Remark? {
   speaker = try @speakers.pop_front()
   remark = @members.at_to_edit(speaker).waiting.pop_front() else panic("a speaker has a remark")
   if @is_waiting(speaker) { @speakers.push_back(speaker) }
-  @sent_size += remark.line().size
+  @sent_size += remark.text().size
   @sent_count += 1
   remark
 }

@@ -8,7 +8,7 @@ fn chat_of_three() -> Chat {
 
 fn Chat.take_lines(edit self) -> List<Text> {
   var lines = List<Text>()
-  while @take_next() is some(remark) { lines.push(remark.line()) }
+  while @take_next() is some(remark) { lines.push(remark.text()) }
   lines
 }
 
@@ -23,9 +23,19 @@ test "speakers take turns, and each one's lines keep their order" {
   expect not chat.is_waiting("ann")
 }
 
+test "long talk takes one turn, and its lines go out together" {
+  var chat = chat_of_three()
+  for (name, words) in [("ann", "x".repeat(71)), ("ann", "2"), ("bob", "3")] {
+    expect chat.add(name, words)
+  }
+
+  expect chat.take_lines()
+    == ["ann says: {"x".repeat(70)}\nann says: x", "bob says: 3", "ann says: 2"]
+}
+
 test "after 8 KB, talk waits for the next second" {
   var chat = chat_of_three()
-  for _ in 0..70 { expect chat.add("ann", "x".repeat(246)) }  // Each line has 256 bytes.
+  for _ in 0..70 { expect chat.add("ann", "x".repeat(213)) }  // Its lines have 256 bytes.
   for count in [32, 32, 6] {
     expect chat.is_waiting("ann")
     expect chat.take_lines().size == count
@@ -40,6 +50,12 @@ test "a speaker may have 330 lines waiting, which doesn't stop anyone else" {
   expect chat.add("bob", "hi")
   expect chat.take_lines().size == 331
   expect chat.add("ann", "hi")
+}
+
+test "long talk counts as one of those lines" {
+  var chat = chat_of_three()
+  for _ in 0..330 { expect chat.add("ann", "x".repeat(252)) }
+  expect not chat.add("ann", "hi")
 }
 
 test "waiting talk goes with its speaker, and isn't left for the next to take the name" {

@@ -205,9 +205,9 @@ fn Hall.pass_on_talk(edit self, edit tx: Tx) {
   claim @has_same_players(old self) and @has_same_game(old self)
 
   while @chat.take_next() is some(remark) {
-    line = remark.line()
+    text = remark.text()
     for name in @outboxes.keys() {
-      if @chat.may_hear(name, remark) { @tell(edit tx, name, line) }
+      if @chat.may_hear(name, remark) { @tell(edit tx, name, text) }
     }
   }
 }

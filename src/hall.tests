@@ -314,7 +314,11 @@ test "whoever goes, and whenever, nothing is left waiting for them" (events: Lis
 
 // ## Talk
 
-test "whatever I say, the others get one line under my name, or nothing" (bytes: List<u8>) {
+fn as_heard(speaker: Str, words: [u8]) -> Text {
+  words.chunks(73 - speaker.size).map(piece => "{speaker} says: {piece.utf8_lossy()}\n").join("")
+}
+
+test "whatever I say, the others get it under my name, or nothing" (bytes: List<u8>) {
   var tx = Tx.for_test(), hall = hall_with_panel(edit tx)
   for name in names + ["di"] { _ = hall.take_outbox(name) }
   text = if each(false, true) { bytes.map(byte => byte % 128) } else { bytes }
@@ -325,8 +329,7 @@ test "whatever I say, the others get one line under my name, or nothing" (bytes:
   while words.last() is some(' ' | '\t') { _ = words.pop() }
   is_heard = words.size > 0 and words.all(byte => 32 <= byte <= 126)
   for name in ["bob", "cy", "di"] {
-    expect hall.take_outbox(name).text
-      == if is_heard { "ann says: {words.utf8_lossy()}\n" } else { "" }
+    expect hall.take_outbox(name).text == if is_heard { as_heard("ann", words) } else { "" }
   }
 }
 
@@ -359,18 +362,18 @@ test "each row of talk on a terminal begins with the speaker's name, and no word
 
 // ## Floods of talk
 
-test "when a full hall talks at once, a reader hears everyone within 17 seconds, in order" {
+test "when a full hall talks at once, a reader hears everyone within 21 seconds, in order" {
   var hall = Hall {}, tx = Tx.for_test(), heard = ""
   expect hall.enter(edit tx, "ann")
   _ = hall.take_outbox("ann")
   hall.fill(edit tx, "who")
   for pest in 0..499 { hall.pester(edit tx, pest_name(pest), :talk) }
-  for _ in 0..17 {
+  for _ in 0..21 {
     heard.add(hall.take_outbox("ann").text)
     hall.tick(edit tx, seed)
   }
 
-  expect heard == List.filled_by(499, pest => "{pest_name(pest)} says: {longest_words}\n").join("")
+  expect heard == List.filled_by(499, pest => as_heard(pest_name(pest), longest_words)).join("")
 }
 
 test "after a hundred lines in a second, the rest of the talk goes out together" {

@@ -2,6 +2,7 @@
 """Floods the built server's full hall during a match's break. Nobody who reads each second may be cut off,
 a weaver's late join has to count, and the break has to end on time."""
 import os
+import re
 import socket
 import subprocess
 import time
@@ -68,7 +69,8 @@ try:
         ann.read()
     elapsed = time.monotonic() - start
     assert "\nPanel 2 of 2.\n" in ann.seen and 30 <= elapsed <= 31, (elapsed, ann.seen[-200:])
-    assert f" says: {LONGEST}\n" in ann.seen
+    talk = re.search(r"^(\w+ says: )(xx+)\n\1(x+)\n\1(x+)\n\1(x+)\n", ann.seen, re.M)
+    assert "".join(talk.groups()[1:]) == LONGEST
     for client in crowd:
         client.catch_up()
 
