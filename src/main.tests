@@ -699,6 +699,27 @@ test "a weaver who is back just in time is in line at once, though 490 others fl
   })
 }
 
+test "a weaver who is back in a panel keeps their cards, though 490 others flood the hall" {
+  set_time_limit(120s)
+  (opening, lines) = each(("start", "join"), ("match", "say brb\nstart\nmatch\njoin"))
+  with_server(() => {
+    line_up(["ann", "bob"])
+    card = cards_on_offer(send("ann", opening))[0]
+    _ = send("bob", "leave")
+    start = checkpoint().at
+    flood(490, "join\nleave\n".repeat(15))
+    wait_until(start, 3_000)
+    var seen = send("bob", lines)
+    wait_until(start, 4_000)
+    _ = send("ann", "take {card}")
+    seen.add(receive("bob"))
+
+    (before, after) = seen.cut_text("ann takes {card}.")
+    expect before.contains("\nbob is number ") and not seen.contains("The loom takes")
+    expect after is some(rest) and rest.contains("It's bob's turn")
+  })
+}
+
 test "a server that wakes late for each second doesn't lengthen a turn" {
   with_server(() => {
     _ = start_panel()
