@@ -30,14 +30,14 @@ pub type Hall {
   chat: Chat = Chat.new(),
 }
   claim every request in @held { request.command is :join | :start | :start_match(_) }
-  // **In a break, no weaver's `join` is left waiting.**
+  // **No weaver's `join` is left waiting,** in a panel or a break.
   claim every pub method {
     if old @holds_no_return() { @holds_no_return() }
   }
 
 spec fn Hall.holds_no_return(self) -> Bool {
   every request in @held {
-    not (request.command is :join and @loom.is_between_panels(request.name))
+    not (request.command is :join and @loom.has_seated(request.name))
   }
 }
 
@@ -93,8 +93,8 @@ pub fn Hall.exit(edit self, edit tx: Tx, name: Str) {
 
 // While this is true, don't pass on the player's next line. It ends with some output for them.
 pub fn Hall.is_holding(self, name: Str) -> Bool {
-  // **Nothing that's waiting holds back a weaver's next line in a break.**
-  claim if @loom.is_between_panels(name) { not result }
+  // **Nothing that's waiting holds back a weaver's next line.**
+  claim if @loom.has_seated(name) { not result }
 
   // Their next line may be the `join` that saves them from losing by default.
   if @loom.is_between_panels(name) { return false }
@@ -110,10 +110,10 @@ pub fn Hall.respond(edit self, edit tx: Tx, name: Str, line: Str, seed: u64) {
   // **Talking is never a move.**
   claim if protocol.parse_speech(line) is not none { @has_same_game(old self) }
 
-  // **In a break, a weaver's `join` puts them in line at once.**
+  // **A weaver's `join` puts them in line at once.**
   claim if protocol.parse_speech(line) is none
       and protocol.parse_command(line.lower_ascii()) == :join
-      and old @loom.is_between_panels(name) {
+      and old @loom.has_seated(name) {
     @loom.is_in_line(name)
   }
 
