@@ -18,6 +18,7 @@ None.
 12. What I say reaches everyone under my own name, and can't pass for a line from the game or from another player. Every row of talk on an 80-column terminal begins with its speaker's name.
 13. Talking is never a move: it changes no line, card, score or clock.
 14. Unless someone ends it, a break, a turn and the 20 seconds after a warning each last at least as long as I'm told. On a server that keeps up, each lasts at most a second more.
+15. If I type `join` in the time that I was told, and within my own pace, no flood costs me my cards or my match.
 
 ## Other rules
 - A name and its points last as long as its connection.
@@ -39,13 +40,13 @@ None.
 - The hall holds 500 connections. When it's full, a newcomer may take the place of one that has sent no line, and from three quarters full, an Internet address that has half the places gets no more.
 - Each connection may send 30 lines at once, and is then slowed to 10 a second. A try at a taken name counts as one.
 - Once the game has announced 8 KB to everyone in a second, `join`, `start` and `match` wait their turn for a later second, and so do that player's next lines. That's about four seconds if a full hall joins at once. Nobody else's move waits.
+- A flood never holds back the `join` of a weaver in the panel or match, or any of their next lines. Only their talk waits, and in a break their `start` if they're in line. Their own connection's pace still applies.
 
 ## Matches
 - `match N` seats the first three in line, or two, for N rounds of one panel for each weaver. N is 1, 2 or 3, and `match` alone means 1. With over three in line, only one round is allowed.
 - Between panels, the first seat's weaver moves to the last seat, and the line doesn't rotate. Each panel is freshly dealt, and is added to the running totals too.
 - The standings follow each verdict, and end `who`. The highest comes first, and ties go in the first panel's seat order.
 - A break between panels lasts 30 seconds, which nothing restarts. A weaver who is in line may end it by `start`, if another weaver is in line too. `look`, `try` and moves treat it like any finished panel.
-- In a break, a flood never holds back a weaver's `join`, even one that was already waiting or that follows a line that's waiting. Only their talk waits, and their `start` if they're in line, and their next lines don't wait for either. Their own connection's pace still applies.
 - Weavers keep their seats for the whole match, and are scored even when absent. One who is connected but out of the line is still told each motif.
 - If a break runs out with one weaver in line, they win by default, whatever the points. With none, the match is abandoned.
 - After the last panel, the most match points win, even for someone who's absent. Equal points share the match, and three who tie are named as for a panel: `ann and bob and cy share the match.`

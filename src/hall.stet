@@ -96,12 +96,9 @@ pub fn Hall.is_holding(self, name: Str) -> Bool {
   // **Nothing that's waiting holds back a weaver's next line.**
   claim if @loom.has_seated(name) { not result }
 
-  // Their next line may be the `join` that saves them from losing by default.
-  if @loom.is_between_panels(name) { return false }
-
-  // A weaver's move mustn't wait behind their talk, or a flood could cost them their turn.
-  @held.any(request => request.name == name)
-    or (@chat.is_waiting(name) and not @loom.is_weaving(name))
+  // Their next line may be a move, or the `join` that saves their cards or their match.
+  if @loom.is_weaving(name) { return false }
+  @held.any(request => request.name == name) or @chat.is_waiting(name)
 }
 
 pub fn Hall.respond(edit self, edit tx: Tx, name: Str, line: Str, seed: u64) {
@@ -155,13 +152,16 @@ fn Hall.must_wait(self, request: Request) -> Bool {
   Request { name, command, .. } = request
   if @news_size < news_per_second { return false }
 
-  // In a break, a weaver waits only to start a panel. Their pace limits their joins, and they can't
+  // A weaver waits only to cut a break short. Their pace limits their joins, and they can't
   // reconnect to get round it.
-  if @loom.is_between_panels(name) { return command is :start and @loom.is_in_line(name) }
+  if @loom.is_weaving(name) {
+    return command is :start and @loom.is_between_panels(name) and @loom.is_in_line(name)
+  }
+
   command is :join | :start | :start_match(_)
 }
 
-// Call this after any change at the loom, since one that begins a break ends its weavers' waits.
+// Call this after any change at the loom, since one that seats a player ends their wait.
 fn Hall.release_held(edit self, edit tx: Tx) {
   claim @has_same_players(old self) and @holds_no_return()
   claim every name: Text {

@@ -208,10 +208,11 @@ test "when a full hall joins at once, all are in line within four seconds, in or
   expect text.contains("ann is number 500 in line")
 }
 
-test "a flood of joins delays no command but join, start and match" {
+test "in a panel, a flood of joins delays no command but a watcher's join, start and match" {
   var tx = Tx.for_test(), hall = hall_with_panel(edit tx)
   hall.fill(edit tx, "join")
-  _ = hall.take_outbox("ann")
+  name = each("ann", "di")
+  _ = hall.take_outbox(name)
   card = panel.deal(seed).market[0]
   line = each(
     "join",
@@ -225,9 +226,9 @@ test "a flood of joins delays no command but join, start and match" {
     "help",
     "say hi",
   )
-  hall.respond(edit tx, "ann", line, seed)
-  expect hall.has_output("ann") == (line is not "join" | "start" | "match")
-  expect hall.is_holding("ann") != hall.has_output("ann")
+  hall.respond(edit tx, name, line, seed)
+  expect hall.is_holding(name) == (name == "di" and line is "join" | "start" | "match")
+  expect hall.is_holding(name) != hall.has_output(name)
 }
 
 test "a join that's waiting goes with its player, and isn't left for the next to take the name" {
@@ -461,12 +462,12 @@ test "a weaver's join in a break's last second doesn't wait, whatever they typed
   expect hall.take_outbox("bob").text.starts_with("Panel 2 of 2.\n")
 }
 
-test "a weaver's join that was already waiting goes in as the break begins" {
+test "a weaver's join in a panel's last second doesn't wait, however the turn then ends" {
   var tx = Tx.for_test(), hall = hall_with_match(edit tx)
   for _ in 0..119 { hall.tick(edit tx, seed) }
   hall.fill(edit tx, "join")
   hall.respond(edit tx, "bob", "join", seed)
-  expect hall.is_holding("bob") and not hall.loom.is_in_line("bob")
+  expect not hall.is_holding("bob") and hall.loom.is_in_line("bob")
 
   match each(0, 1, 2) {
     0 => hall.respond(edit tx, "ann", "leave", seed)
@@ -474,7 +475,24 @@ test "a weaver's join that was already waiting goes in as the break begins" {
     else => hall.tick(edit tx, seed)  // She runs out of time.
   }
 
-  expect hall.loom.is_between_panels("bob") and hall.loom.is_in_line("bob")
+  expect hall.take_outbox("bob").text.contains("It's bob's turn")
+  expect hall.is_holding(pest_name(498))
+}
+
+test "a player's waiting command stops holding up their next line once they're seated" {
+  var hall = Hall {}, tx = Tx.for_test()
+  for name in names {
+    expect hall.enter(edit tx, name)
+    hall.respond(edit tx, name, "join", seed)
+  }
+
+  hall.news_size = news_per_second
+  hall.respond(edit tx, "ann", "start", seed)
+  hall.fill(edit tx, "join")
+  hall.respond(edit tx, "bob", each("join", "start", "match"), seed)
+  expect hall.is_holding("bob")
+  hall.tick(edit tx, seed)
+  expect not hall.is_holding("bob") and hall.take_outbox("bob").text.contains("already")
   expect hall.is_holding(pest_name(498))
 }
 
