@@ -847,3 +847,18 @@ test "a join that's typed in time counts, even if the server stalls past the end
     _ = time_of("bob", "say hi\n".repeat(chatter) + "join\n", "Panel 2 of 2.")
   })
 }
+
+test "a weaver's burst doesn't wait for anyone else's lines" (chatter: Chatter) {
+  with_server(() => {
+    _ = start_panel()
+    _ = send("bob", "leave")
+    for name in ["cy", "di", "eve"] { enter(name) }
+    wait(3s)
+    burst = "say hi\n".repeat(chatter) + "join"
+    simulate(only: [], () => tasks.each_index(3, at => {
+      _ = send(["cy", "bob", "di"][at], burst)
+    }))
+
+    expect receive("eve").contains("bob says: hi\n".repeat(chatter) + "bob is number ")
+  })
+}
