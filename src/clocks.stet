@@ -22,6 +22,12 @@ fn run_flood_clock() {
 
 fn current_countdown() -> Size { shared_state.read(SharedHall, state => state.countdown) }
 
+// Lets the connections read what has arrived, so that the clock doesn't beat a line that was typed
+// in time. They run during each sleep, so on a slow server this takes longer than one sleep would.
+fn catch_up() {
+  for _ in 0..30 { _ = tasks.sleep(1ms) }
+}
+
 // Gives the loom a tick for each whole second from now, until another countdown begins.
 fn run_countdown() {
   countdown = current_countdown()
@@ -33,7 +39,7 @@ fn run_countdown() {
     )
     if is_over or tasks.is_canceled() { return }
 
-    if shared_state.read(SharedHall, state => state.is_in_last_second()) { talk.catch_up() }
+    if shared_state.read(SharedHall, state => state.is_in_last_second()) { catch_up() }
     seed = talk.fresh_seed()
     shared_state.change(SharedHall, (state, tx) => state.count_down(edit tx, countdown, seed))
     due = next_due(due)

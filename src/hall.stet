@@ -91,6 +91,8 @@ pub fn Hall.exit(edit self, edit tx: Tx, name: Str) {
   @release_held(edit tx)
 }
 
+pub fn Hall.is_weaving(self, name: Str) -> Bool { @loom.is_weaving(name) }
+
 // While this is true, don't pass on the player's next line. It ends with some output for them.
 pub fn Hall.is_holding(self, name: Str) -> Bool {
   // **Nothing that's waiting holds back a weaver's next line.**

@@ -862,3 +862,29 @@ test "a weaver's burst doesn't wait for anyone else's lines" (chatter: Chatter) 
     expect receive("eve").contains("bob says: hi\n".repeat(chatter) + "bob is number ")
   })
 }
+
+test "the lines of a weaver's burst end as anyone's do, and have the same limit" {
+  ending = each("", "\r")
+  with_server(() => {
+    _ = start_panel()
+    lines = ["who", "say a", "say a\r\r", "say b".pad_end(256), "say c".pad_end(257)]
+    expect send("ann", lines.join("{ending}\n") + ending).lines()[1..] == [
+      "ann says: a",
+      "Use plain letters, digits and punctuation.",
+      "ann says: b",
+      "That line is too long. Goodbye.",
+    ]
+  })
+}
+
+test "after a weaver's burst, only an unfinished line closes the connection" {
+  rest = each("", "wh")
+  with_server(() => {
+    _ = start_panel()
+    _ = write_bytes("ann", "who\nwho\n{rest}", 1s)
+    wait(4m + 55s)
+    expect not write_bytes("ann", "", 1s).is_closed()
+    wait(10s)
+    expect write_bytes("ann", "", 1s).is_closed() == (rest != "")
+  })
+}

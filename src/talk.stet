@@ -37,12 +37,6 @@ fn has_output(guest: Guest) -> Bool {
 // Each command and each second gets its own, since either may deal a panel.
 pub fn fresh_seed() -> u64 { Random.bytes(8).load_le64(0) }
 
-// Lets every connection get through a whole burst of lines, so that one that was typed in time
-// isn't beaten by the clock. Connections run during each sleep, so a slow server takes longer.
-pub fn catch_up() {
-  for _ in 0..2 * pace.burst { _ = tasks.sleep(1ms) }
-}
-
 pub fn handle_connection(edit connection: listener.Connection) {
   var allowance = Bucket.full(pace, Clock.monotonic())
   guest = admit(edit connection, edit allowance) else return
@@ -59,7 +53,9 @@ pub fn handle_connection(edit connection: listener.Connection) {
       continue
     }
 
-    line = connection.read_line_or(max_line_size, signal, () => has_output(guest)) else continue
+    line = take_weavers_line(edit connection, guest)
+      else connection.read_line_or(max_line_size, signal, () => has_output(guest))
+      else continue
     if not keep_pace(edit connection, edit allowance) { return }
 
     typed = line.utf8_lossy()
@@ -68,6 +64,18 @@ pub fn handle_connection(edit connection: listener.Connection) {
     seed = fresh_seed()
     shared_state.change(SharedHall, (state, tx) => state.respond(edit tx, guest.name, typed, seed))
   }
+}
+
+// A read gives way to every other typist, which in a flood could cost a weaver seconds for one
+// burst. So this takes a weaver's next line without a wait, if it has arrived and isn't too long.
+fn take_weavers_line(edit connection: listener.Connection, guest: Guest) -> List<u8>? {
+  end = try connection.buffered().first_items(max_line_size + 2).find('\n')
+  line = copy connection.buffered()[..end].strip_suffix("\r") else connection.buffered()[..end]
+  if line.size > max_line_size { return none }
+  if not shared_state.read(SharedHall, state => state.is_weaving(guest.name)) { return none }
+
+  connection.skip(end + 1)
+  line
 }
 
 // Send a guest's text only this way, since their outbox is limited only while it knows of a stall.
