@@ -44,9 +44,18 @@ Weavers keep their seats for the whole match, and the loom plays for any who are
 
     ann says: Two rounds, anyone?
 
-In a flood, talk waits its turn. A weaver's moves don't wait behind it, and in a break a weaver's `join` doesn't wait for a flood at all.
+No line of talk is over 80 characters, counting `ann says: `. Longer talk fills a line, even within a word, and goes on in further lines that begin the same way. So every row of talk begins with its speaker's name, if your terminal has at least 80 columns. On a narrower one, talk can wrap and pass for something else.
 
-Nothing is saved, there are no accounts, and connections aren't encrypted.
+In a flood, talk waits its turn, and so may `join`, `start` and `match`. A weaver's moves and `join` never wait for a flood, in a panel or in a break.
+
+## Limits
+- Everyone may send 30 lines at once, and then 10 a second. That goes for a weaver too, so a long paste can make their own `join` late.
+- A weaver whose connection drops loses their seat, and can't return to that panel or match.
+- Talk that's waiting is dropped if its speaker goes. Unless they're a weaver, it also holds back their next lines, which in a flood can take minutes.
+- Each quiet weaver holds up the loom for two minutes, so a line of them can hold it for hours.
+- The hall holds 500, and silent guests who have given names can keep it full.
+- A client that stops reading isn't heard once its socket is full. It's dropped when 64 KB more is waiting, or after a minute.
+- Nothing is saved, there are no accounts, and connections aren't encrypted.
 
 ## What's proved
 The proofs cover the *loom*, which keeps the game's rules, and parts of the *hall*, which passes lines between the players and the loom. That the hall gives the loom each command under its sender's name, each disconnection and a *tick* each second is only tested. The proofs don't rule out every crash.
@@ -64,7 +73,7 @@ The proofs cover the *loom*, which keeps the game's rules, and parts of the *hal
 
 **The clock**
 - A turn lasts 120 ticks, and only a move restarts the count, so a panel ends within 24 minutes' worth of ticks whatever anyone types. The warning is only tested.
-- The proofs count ticks, not seconds. The first tick can come at once, so a turn or a break may be up to a second shorter than players are told.
+- The proofs count ticks, not seconds. It's only tested that a turn, a break and the 20 seconds after a warning last at least as long as players are told, and on a server that keeps up, at most a second more. So a panel or a match may outlast its bound by a second for each turn and break.
 - The loom never waits for a weaver who is out of the line, and always has a card to play for them.
 
 **Matches**
@@ -72,12 +81,15 @@ The proofs cover the *loom*, which keeps the game's rules, and parts of the *hal
 - In a match that's played out, each weaver has each seat equally often.
 - Match points start at 0. Each of the match's panels adds its scores once, as it's finished, for absent weavers too, and nothing else changes them. The winners that are found after the last panel are exactly those with the most points. Printing the standings, their order, and naming a winner are only tested.
 - A break lasts 30 ticks, which nothing restarts. A weaver who is in line can cut it short exactly when another is in line too. When it runs out, the next panel begins if two weavers are in line, and otherwise the match ends. Whether that's by default or abandoned is only tested.
-- In a break, a weaver is in line as soon as the hall gets their `join`, and the hall never holds up their next line. A `join` of theirs that was already waiting stops waiting, but that it then puts them in line is only tested. So is how soon a line reaches the hall: past 30 lines at once, even a weaver is slowed to 10 a second.
 - A match ends within 220 minutes' worth of ticks, whatever anyone types.
 
 **Talk**
 - A line that's read as `say`, even one that's refused, changes nothing at the loom: no line, card, score or clock. Nor does it add to the flood that `join`, `start` and `match` wait for. Telling `say` from other lines is only tested.
-- What's said is made into one line of printable ASCII, whose first word is the speaker's name, followed by `says:` and the words. It's only tested that the name and the words are those of whoever typed it, that it reaches everyone once, and that no line from the game looks like it. Talk that's still waiting when its speaker goes is dropped.
+- What's said is made into lines of at most 80 printable ASCII characters, all but the last of them full. Each has the speaker's name as its first word, followed by `says:` and a piece of the words, and the pieces are exactly the words. It's only tested that the name and the words are those of whoever typed it, that the lines reach everyone once and together, and that no line from the game looks like them.
+
+**Floods**
+- In a panel or a break, a weaver is in line as soon as the hall gets their `join`, and the hall never holds up their next line. No `join` of theirs is left waiting. How soon a line reaches the hall is only tested.
+- A client is never cut off for falling behind unless it's marked as stalled, however much text is waiting. It's only tested that it's marked just while its socket has no room, and that someone who reads each second is never stalled for long enough.
 
 **Secrets and names**
 - A panel gives out the motif that was dealt to a seat, and until it's finished, only for that weaver's name.
@@ -85,6 +97,4 @@ The proofs cover the *loom*, which keeps the game's rules, and parts of the *hal
 - The loom uses the random number behind a deal for nothing else. It's only tested that each deal is fresh and random, that each message reaches only those it's meant for, and that none is meant for someone who has gone.
 - A name is refused exactly when its holder is still in the hall, or is a weaver of an unfinished panel or match. Your name stays yours until you're out of the hall. That this happens just as your connection ends is only tested.
 
-The rest is only tested: all printing, reading names and commands, a connection's limits and ending, the slowing of floods, players who act at once, and a full hall of 500 clients. That a deal has enough cards and motifs is checked as each panel starts.
-
-It isn't proved that a flood can't get you disconnected. On a server that's short of CPU, it can (REVIEWS.md).
+The rest is only tested: all printing, reading names and commands, a connection's limits and ending, the slowing of floods, players who act at once, and a full hall of 500 clients, also on a busy machine and when most of them don't read. That a deal has enough cards and motifs is checked as each panel starts.
