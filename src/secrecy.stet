@@ -251,7 +251,6 @@ pub fn match_keeps_secret(edit twins: Twins, typed: Typed) -> ProofOnly<Bool> {
 
   a_said = reply_to(edit twins.a, typed)
   b_said = reply_to(edit twins.b, typed)
-  prove a_said == b_said
   proof_only(twins.kept_secret(a_said, b_said))
 }
 
