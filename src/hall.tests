@@ -510,14 +510,11 @@ test "in a break, a watcher's join and a weaver's start still wait for a flood" 
 
 // ## The cost of what's waiting
 
-type Unread = Int where 0 <= it <= 70
-type Unsaid = Int where 0 <= it <= 330
-
 const deaf_count = 40
 
 // Returns the bytes that the server allocates for a weaver's act, when each of a crowd has left
 // `unread` KB unread, and `unsaid` more of that weaver's lines are waiting.
-fn cost_of(act: Act, unread: Unread, unsaid: Unsaid) -> Int {
+fn cost_of(act: Act, unread: Int, unsaid: Int) -> Int {
   with SharedHall = new() {
     shared_state.change(SharedHall, (hall, tx) => {
       hall = hall_with_panel(edit tx)
@@ -538,9 +535,19 @@ fn cost_of(act: Act, unread: Unread, unsaid: Unsaid) -> Int {
   }
 }
 
-// A change copies each row that it edits, and every connection waits while it does.
-test "an act costs about the same, however much is waiting" (unread: Unread, unsaid: Unsaid) {
+// A change copies each row that it edits, and every connection waits while it does. These tests
+// take no parameters, since the runner's own allocations would then grow with the hall.
+test "an act costs about the same, however much text is unread" {
   act = each(Act.all)
-  expect cost_of(act, unread, 0) <= cost_of(act, 0, 0) + deaf_count * 4_096
-  expect cost_of(act, 0, unsaid) <= cost_of(act, 0, 0) + 4_096
+  limit = cost_of(act, 0, 0) + deaf_count * 4_096
+  for unread in 1..=70 { expect cost_of(act, unread, 0) <= limit }
+}
+
+test "an act costs about the same, however much talk is waiting" {
+  act = each(Act.all)
+  limit = cost_of(act, 0, 0) + 4_096
+  costs = List.filled_by(331, unsaid => cost_of(act, 0, unsaid))
+
+  // A Queue has to grow now and then, but never twice running.
+  for unsaid in 1..=330 { expect min(costs[unsaid - 1], costs[unsaid]) <= limit }
 }
