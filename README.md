@@ -29,7 +29,7 @@ A thread that stays on one side *snags* at each crossing past the third, which c
       bob scores -8: rain (#../.#.) nowhere, 8 snags
     ann wins the panel.
 
-If you're behind, you may prefer a cloth that falls apart.
+If you're behind, you may prefer a cloth that falls apart. A turn lasts two minutes, with a warning 20 seconds before the end.
 
 ## Matches
 One panel favors some seats, so `match` plays a round: one panel for each of the first three in line (or two), with the seats moving round by one each time. If nobody else is waiting, `match 2` or `match 3` plays more rounds. The most points over all its panels win.
@@ -54,7 +54,7 @@ In a flood, talk waits its turn, and so may `join`, `start` and `match`. A weave
 - Talk that's waiting is dropped if its speaker goes. Unless they're a weaver, it also holds back their next lines, which in a flood can take minutes.
 - Each quiet weaver holds up the loom for two minutes, so a line of them can hold it for hours.
 - The hall holds 500, and silent guests who have given names can keep it full.
-- A client that stops reading isn't heard once its socket is full. It's dropped when 64 KB more is waiting, or after a minute.
+- A client that stops reading isn't heard once its socket is full. It's dropped when 64 KB more is waiting, or when it has accepted nothing for a minute, and it holds up nobody else. Text that's only waiting for a busy server doesn't count against it.
 - Nothing is saved, there are no accounts, and connections aren't encrypted.
 
 ## What's proved
