@@ -113,6 +113,61 @@ test "the mover is reminded of their motif" {
   expect loom.play_first_card()[1] is :only("bob", text) and text.contains("rain")
 }
 
+// ann is alone, and has stairs on the straight threading. The first six cards leave 46 and 246.
+fn solo_panel() -> Loom {
+  var loom = lined_up(names[..1])
+  market: List<Text> = ["135", "12", "23", "34", "45", "56", "16", "46", "246"]
+  _ = loom.start("ann", panel.Deal { threading: :straight, market, motifs: [:stairs] })
+  loom
+}
+
+// Returns the text of a reply that's for ann alone.
+fn Loom.private_reply(edit self, line: Str) -> Text {
+  command = protocol.parse_command(line) else panic("not a command")
+  [:only("ann", text)] = @answer("ann", command, 0) else panic("not a private reply")
+  text
+}
+
+test "a card has one name" {
+  var loom = solo_panel()
+  expect loom.private_reply("take 531") == "That card isn't on offer."
+  expect loom.private_reply("try 531") == "That card isn't in play."
+  expect loom == solo_panel()
+}
+
+test "a card that wasn't drafted can only be tried, and a woven one is out of play" {
+  var loom = solo_panel()
+  for _ in 0..6 { _ = loom.play_first_card() }
+  expect loom.private_reply("take 46") == "The draft is over. Type weave CARD."
+  expect loom.private_reply("weave 46") == "That card isn't in your hand."
+  expect loom.private_reply("try 46").contains("     46  . . . # . # . . . # . #\nThat would ")
+
+  expect loom.play_first_card()[0] == :everyone("ann weaves 135.")
+  expect loom.private_reply("try 135") == "That card isn't in play."
+  expect loom.private_reply("weave 135") == "That card isn't in your hand."
+}
+
+test "a try says when the cloth would hold" {
+  var loom = solo_panel()
+  for _ in 0..7 { _ = loom.play_first_card() }
+  expect loom.private_reply("try 246").lines().last_items(3) == [
+    "That would complete your motif nowhere.",
+    "It would add 0 snags.",
+    "If the panel ended there, it would hold.",
+  ]
+}
+
+test "a panel that's woven alone has no winner" {
+  var loom = solo_panel()
+  for _ in 0..11 { _ = loom.play_first_card() }
+  lines = announced(loom.play_first_card())
+  points = score.for_seat(loom.latest else panic("no panel"), 0).points
+  expect lines[lines.size - 3].starts_with("  ann scores {points}: ")
+  expect lines.last_items(2)
+    == ["In line, with points so far: ann {points}", "Type start for another panel."]
+  expect not lines.any(line => line.contains("wins"))
+}
+
 // ## Matches
 
 const break_line = "The next panel begins in 30 seconds, or when a weaver types start."

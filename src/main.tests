@@ -18,6 +18,34 @@ fn receive(connection: Str) -> Text { write_bytes(connection, "", 1s).bytes().ut
 
 fn enter(name: Str) { expect send(name, name).contains("Welcome, {name}.") }
 
+test "without a good address to listen on, the program names --listen and exits with 2" {
+  arguments = each("", "--listen nonsense")
+  scenarios.run(main, autostart: false, () => {
+    outcome = scenarios.run_command(arguments)
+    expect outcome.exit_code == 2 and outcome.stderr.contains("--listen")
+    expect not (outcome.stdout + outcome.stderr).contains("listening on")
+  })
+}
+
+test "on a port that's in use, the program exits with 1" {
+  with_server(() => {
+    outcome = scenarios.run_command("--listen 127.0.0.1:8090")
+    expect outcome.exit_code == 1
+    expect not (outcome.stdout + outcome.stderr).contains("listening on")
+  })
+}
+
+test "a blank line gets no reply, and only quit by itself ends a named player's connection" {
+  with_server(() => {
+    for name in ["ann", "quit"] { enter(name) }
+    for line in ["", "   ", "\t"] { expect send("quit", line) == "" }
+    expect send("quit", "quit now") == "That isn't a command. Type help.\n"
+    reply = write_bytes("quit", "  QUIT  \n", 1s)
+    expect reply.bytes().utf8_lossy() == "Goodbye.\n" and reply.is_closed()
+    expect receive("ann") == ""
+  })
+}
+
 test "a name is held until its connection ends" {
   with_server(() => {
     enter("ann")
@@ -773,6 +801,18 @@ test "a turn that begins late in a second is still whole" {
     ended = time_of("ann", "", "ann ran out of time")
     expect 100_000 <= warned - begun <= 101_000
     expect 120_000 <= ended - begun <= 121_000 and ended - warned >= 20_000
+  })
+}
+
+test "a warning that a stall makes late still leaves 20 seconds" {
+  with_server(() => {
+    line_up(["ann"])
+    begun = time_of("ann", "start\n", "It's ann's turn")
+    wait_until(begun, 99_500)
+    scenarios.main_host().pause(1_500ms)
+    warned = time_of("ann", "", "You have 20 seconds left.")
+    expect 101_000 <= warned - begun <= 101_100
+    expect 20_000 <= time_of("ann", "", "ann ran out of time") - warned <= 21_000
   })
 }
 
