@@ -1,13 +1,13 @@
 // The state that connections share: the loom, the chat, who is here, and what each has yet to be
 // sent.
-import shared_state { SharedState, Table, Tx, Visitor }
+import shared_state { SharedState, Tx, Visitor }
 import tasks
 import ./chat { Chat }
 import ./loom { Loom, Notice, Stage }
-import ./outbox { Batch, Outbox }
+import ./outbox { Batch }
 import ./protocol { Command, Speech }
+import ./roster { Roster }
 
-const output_added = tasks.Notify.new()
 pub const countdown_begun = tasks.Notify.new()
 
 // Once the loom has sent everyone this many bytes in a second, `join`, `start` and `match` wait for
@@ -18,7 +18,7 @@ const news_per_second = 8 << 10
 data Request { name: Text, command: Command, seed: u64 }
 
 pub type Hall {
-  outboxes: Table<Text, Outbox> = Table(),
+  roster: Roster = Roster.new(),
   // Frozen, so that emptying an outbox doesn't copy it.
   loom: Frozen<Loom> = Frozen.of(Loom.new()),
   // Each stage at the loom has a new number, so that its seconds are counted from when it began.
@@ -41,10 +41,6 @@ spec fn Hall.holds_no_return(self) -> Bool {
   }
 }
 
-spec fn Hall.has_same_players(self, earlier: Hall) -> Bool {
-  every name: Text { @outboxes.has(name) == earlier.outboxes.has(name) }
-}
-
 spec fn Hall.has_same_game(self, earlier: Hall) -> Bool {
   identical(@loom, earlier.loom)
     and @countdown == earlier.countdown
@@ -55,7 +51,7 @@ spec fn Hall.has_same_game(self, earlier: Hall) -> Bool {
 pub shared port SharedHall = SharedState<Hall>
 
 fn Hall.visit_tables(edit self, edit visitor: Visitor) {
-  @outboxes.visit_with_rows(edit visitor, Outbox.visit_tables)
+  @roster.visit_tables(edit visitor)
   @chat.visit_tables(edit visitor)
 }
 
@@ -65,25 +61,25 @@ pub fn new() -> SharedState<Hall> { shared_state.new(Hall {}, Hall.visit_tables)
 // over, even if they've gone, or a stranger could use it to see their motif.
 pub fn Hall.enter(edit self, edit tx: Tx, name: Str) -> Bool {
   // **Nobody gets the name of a player who is here, or of a weaver who still has a seat.**
-  claim result == not (old @outboxes.has(name) or old @loom.has_seated(name))
+  claim result == not (old @roster.has(name) or old @loom.has_seated(name))
   claim every other: Text {
-    @outboxes.has(other) == ((old @outboxes).has(other) or (result and other == name))
+    @roster.has(other) == ((old @roster).has(other) or (result and other == name))
   }
 
-  if @outboxes.has(name) or @loom.is_weaving(name) { return false }
-  @outboxes.put(name, Outbox.new())
+  if @roster.has(name) or @loom.is_weaving(name) { return false }
+  @roster.add(name)
   @chat.enter(name)
-  @tell(edit tx, name, "Welcome, {name}.\n{protocol.help}")
+  @roster.tell(edit tx, name, "Welcome, {name}.\n{protocol.help}")
   true
 }
 
 pub fn Hall.exit(edit self, edit tx: Tx, name: Str) {
   // **A player gives up their own name, and nobody else's.**
   claim every other: Text {
-    @outboxes.has(other) == (other != name and (old @outboxes).has(other))
+    @roster.has(other) == (other != name and (old @roster).has(other))
   }
 
-  @outboxes.remove(name)
+  @roster.remove(name)
   @chat.exit(name)
   @held.edit_value(requests => requests.retain(request => request.name != name))
   notices = @loom.edit_value(current => current.disconnect(name))
@@ -104,7 +100,7 @@ pub fn Hall.is_holding(self, name: Str) -> Bool {
 }
 
 pub fn Hall.respond(edit self, edit tx: Tx, name: Str, line: Str, seed: u64) {
-  claim @has_same_players(old self)
+  claim @roster.has_same_names(old @roster)
 
   // **Talking is never a move.**
   claim if protocol.parse_speech(line) is not none { @has_same_game(old self) }
@@ -118,7 +114,7 @@ pub fn Hall.respond(edit self, edit tx: Tx, name: Str, line: Str, seed: u64) {
 
   if protocol.parse_speech(line) is some(speech) { return @say(edit tx, name, speech) }
   command = protocol.parse_command(line.lower_ascii())
-    else return @tell(edit tx, name, "That isn't a command. Type help.")
+    else return @roster.tell(edit tx, name, "That isn't a command. Type help.")
   request = Request { name, command, seed }
   if @must_wait(request) {
     @held.edit_value(requests => requests.push(request))
@@ -132,7 +128,7 @@ pub fn Hall.is_in_last_second(self) -> Bool { @loom.is_in_last_second() }
 
 // Call this as each second of that countdown ends.
 pub fn Hall.count_down(edit self, edit tx: Tx, countdown: Size, seed: u64) {
-  claim @has_same_players(old self)
+  claim @roster.has_same_names(old @roster)
 
   if countdown != @countdown { return }
   notices = @loom.edit_value(current => current.tick(seed))
@@ -142,7 +138,7 @@ pub fn Hall.count_down(edit self, edit tx: Tx, countdown: Size, seed: u64) {
 
 // Call this once a second, to let out more of a flood.
 pub fn Hall.begin_second(edit self, edit tx: Tx) {
-  claim @has_same_players(old self)
+  claim @roster.has_same_names(old @roster)
 
   @news_size = 0
   @release_held(edit tx)
@@ -165,7 +161,7 @@ fn Hall.must_wait(self, request: Request) -> Bool {
 
 // Call this after any change at the loom, since one that seats a player ends their wait.
 fn Hall.release_held(edit self, edit tx: Tx) {
-  claim @has_same_players(old self) and @holds_no_return()
+  claim @roster.has_same_names(old @roster) and @holds_no_return()
   claim every name: Text {
     if (old @loom).is_in_line(name) { @loom.is_in_line(name) }
   }
@@ -177,11 +173,11 @@ fn Hall.release_held(edit self, edit tx: Tx) {
 }
 
 fn Hall.run(edit self, edit tx: Tx, request: Request) {
-  claim @has_same_players(old self)
+  claim @roster.has_same_names(old @roster)
 
   Request { name, command, seed } = request
   notices = @loom.edit_value(current => current.run(name, command, seed)) catch refusal {
-    return @tell(edit tx, name, refusal.reason)
+    return @roster.tell(edit tx, name, refusal.reason)
   }
 
   @deliver(edit tx, notices)
@@ -191,11 +187,11 @@ fn Hall.run(edit self, edit tx: Tx, request: Request) {
 
 fn Hall.say(edit self, edit tx: Tx, name: Str, speech: Speech) {
   match speech {
-    :blank => @tell(edit tx, name, "Say what?")
-    :unprintable => @tell(edit tx, name, "Use plain letters, digits and punctuation.")
+    :blank => @roster.tell(edit tx, name, "Say what?")
+    :unprintable => @roster.tell(edit tx, name, "Use plain letters, digits and punctuation.")
     :words(words) => {
       if not @chat.add(name, words) {
-        return @tell(edit tx, name, "Too much of your talk is waiting. Try again later.")
+        return @roster.tell(edit tx, name, "Too much of your talk is waiting. Try again later.")
       }
 
       if not @chat.is_busy() { @pass_on_talk(edit tx) }
@@ -204,39 +200,36 @@ fn Hall.say(edit self, edit tx: Tx, name: Str, speech: Speech) {
 }
 
 fn Hall.pass_on_talk(edit self, edit tx: Tx) {
-  claim @has_same_players(old self) and @has_same_game(old self)
+  claim @roster.has_same_names(old @roster) and @has_same_game(old self)
 
   while @chat.take_next() is some(remark) {
     text = remark.text()
-    for name in @outboxes.keys() {
-      if @chat.may_hear(name, remark) { @tell(edit tx, name, text) }
+    for name in @roster.names() {
+      if @chat.may_hear(name, remark) { @roster.tell(edit tx, name, text) }
     }
   }
 }
 
 // ## Outboxes
 
-// This is woken whenever text is added to that player's outbox.
-pub fn output_signal(name: Str) -> tasks.Notify { output_added.derive_from_text(name) }
-
-pub fn Hall.has_output(self, name: Str) -> Bool { not @outboxes.at(name).is_empty() }
+pub fn Hall.has_output(self, name: Str) -> Bool { @roster.has_output(name) }
 
 pub fn Hall.take_outbox(edit self, name: Str) -> Batch {
-  claim @has_same_players(old self)
+  claim @roster.has_same_names(old @roster)
 
-  @outboxes.at_to_edit(name).take_batch()
+  @roster.take_batch(name)
 }
 
 // Call this when the player's socket has no room for their text, and again once it has taken it.
 pub fn Hall.set_stalled(edit self, name: Str, is_stalled: Bool) {
-  claim @has_same_players(old self)
+  claim @roster.has_same_names(old @roster)
 
-  @outboxes.at_to_edit(name).set_stalled(is_stalled)
+  @roster.set_stalled(name, is_stalled)
 }
 
 // Call this with the result of each change at the loom.
 fn Hall.deliver(edit self, edit tx: Tx, notices: [Notice]) {
-  claim @has_same_players(old self)
+  claim @roster.has_same_names(old @roster)
 
   if @loom.stage() != @stage {
     @stage = @loom.stage()
@@ -248,14 +241,9 @@ fn Hall.deliver(edit self, edit tx: Tx, notices: [Notice]) {
     match notice {
       :everyone(text) => {
         @news_size += text.size
-        for name in @outboxes.keys() { @tell(edit tx, name, text) }
+        @roster.tell_everyone(edit tx, text)
       }
-      :only(name, text) => @tell(edit tx, name, text)
+      :only(name, text) => @roster.tell(edit tx, name, text)
     }
   }
-}
-
-fn Hall.tell(edit self, edit tx: Tx, name: Str, text: Str) {
-  @outboxes.at_to_edit(name).add(text)
-  tx.wake_all(output_signal(name))
 }

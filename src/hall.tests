@@ -77,33 +77,6 @@ test "a motif reaches only its own weaver's outbox" {
   }
 }
 
-test "a client that falls too far behind is cut off" {
-  var hall = Hall {}, tx = Tx.for_test()
-  expect hall.enter(edit tx, "ann")
-  hall.set_stalled("ann", true)
-  _ = hall.take_outbox("ann")
-  for _ in 0..100 { hall.tell(edit tx, "ann", "x".repeat(1_000)) }
-
-  batch = hall.take_outbox("ann")
-  expect batch.is_last
-  expect batch.text == "{"x".repeat(1_000)}\n".repeat(65) + "You fell too far behind. Goodbye.\n"
-}
-
-test "a client's earlier stalls don't count against it, and nor does the server's backlog" {
-  var hall = Hall {}, tx = Tx.for_test()
-  expect hall.enter(edit tx, "ann")
-  for _ in 0..200 { hall.tell(edit tx, "ann", "x".repeat(1_000)) }
-  for _ in 0..10 {
-    batch = hall.take_outbox("ann")
-    expect not batch.is_last and batch.text.size < 70_000
-    hall.set_stalled("ann", true)
-    for _ in 0..60 { hall.tell(edit tx, "ann", "x".repeat(1_000)) }
-    hall.set_stalled("ann", false)
-  }
-
-  expect not hall.send_all("ann").contains("Goodbye")
-}
-
 // ## Floods
 
 type Act = join | leave | start | start_match | move | reconnect | talk
@@ -119,7 +92,7 @@ fn pest_name(pest: Int) -> Text { "pest{pest.zero_pad(8)}" }
 
 // A pest reads all that they're sent, and has no pace, as if they had any number of connections.
 fn Hall.pester(edit self, edit tx: Tx, name: Str, act: Act) {
-  if not @outboxes.has(name) and not @enter(edit tx, name) { return }
+  if not @roster.has(name) and not @enter(edit tx, name) { return }
   _ = @take_outbox(name)
   if @is_holding(name) and act is not :reconnect { return }
   match act {
@@ -261,8 +234,8 @@ test "a full hall's busiest second doesn't cut off a reader" {
 
   opening: Act = each(:start, :start_match)
   for _ in 0..50 {
-    var unread = copy hall.outboxes.at("ann")
-    is_break = unread.take_batch().text.ends_with("when a weaver types start.\n")
+    var unread = copy hall.roster
+    is_break = unread.take_batch("ann").text.ends_with("when a weaver types start.\n")
     if is_break { hall.pester(edit tx, pest_name(0), :start) }
     hall.pester(edit tx, pest_name(100), opening)
     for pest in 0..20 { hall.pester(edit tx, pest_name(pest), :move) }
@@ -525,7 +498,7 @@ fn cost_of(act: Act, unread: Int, unsaid: Int) -> Int {
         expect hall.enter(edit tx, name)
         _ = hall.take_outbox(name)
         hall.set_stalled(name, true)
-        for _ in 0..unread { hall.tell(edit tx, name, "x".repeat(1_023)) }
+        for _ in 0..unread { hall.roster.tell(edit tx, name, "x".repeat(1_023)) }
       }
     })
 

@@ -7,6 +7,7 @@ import server/listener
 import ./hall { SharedHall }
 import ./outbox
 import ./protocol
+import ./roster
 
 const max_line_size = 256
 
@@ -47,7 +48,7 @@ pub fn handle_connection(edit connection: listener.Connection) {
     if batch.is_last { return }
 
     connection.mark_idle()
-    signal = hall.output_signal(guest.name)
+    signal = roster.output_signal(guest.name)
     if shared_state.read(SharedHall, state => state.is_holding(guest.name)) {
       _ = connection.wait_for(signal, forever, () => has_output(guest))
       continue
