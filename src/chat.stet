@@ -1,6 +1,7 @@
-// Talk that has yet to go out, and who is to hear it. It knows nothing of the loom.
-import shared_state { Queue, Table, Visitor }
-import ./protocol { Words }
+// Talk: what players `say`, when it goes out, and who hears it. It knows nothing of the loom.
+import shared_state { Queue, Table, Tx, Visitor }
+import ./protocol { Speech, Words }
+import ./roster { Roster }
 
 // A longer line would wrap on a terminal, and its second row could pass for anything.
 const row_size = 80
@@ -87,12 +88,48 @@ pub fn Chat.is_waiting(self, name: Str) -> Bool {
   @members.get(name) is some(member) and not member.waiting.is_empty()
 }
 
-pub fn Chat.may_hear(self, name: Str, remark: Remark) -> Bool {
+pub fn Chat.say(edit self, edit tx: Tx, edit roster: Roster, speaker: Str, speech: Speech) {
+  claim roster.has_same_names(old roster)
+
+  match speech {
+    :blank => roster.tell(edit tx, speaker, "Say what?")
+    :unprintable => roster.tell(edit tx, speaker, "Use plain letters, digits and punctuation.")
+    :words(words) => {
+      if not @add(speaker, words) {
+        return roster.tell(edit tx, speaker, "Too much of your talk is waiting. Try again later.")
+      }
+
+      // After that many, the rest go out together as the next second begins.
+      if @sent_count < single_remarks_per_second { @pass_on(edit tx, edit roster) }
+    }
+  }
+}
+
+// Call this once a second, to let out more of a flood.
+pub fn Chat.begin_second(edit self, edit tx: Tx, edit roster: Roster) {
+  claim roster.has_same_names(old roster)
+
+  @renew_share()
+  @pass_on(edit tx, edit roster)
+}
+
+fn Chat.pass_on(edit self, edit tx: Tx, edit roster: Roster) {
+  claim roster.has_same_names(old roster)
+
+  while @take_next() is some(remark) {
+    text = remark.text()
+    for name in roster.names() {
+      if @may_hear(name, remark) { roster.tell(edit tx, name, text) }
+    }
+  }
+}
+
+fn Chat.may_hear(self, name: Str, remark: Remark) -> Bool {
   remark.number >= @members.at(name).first_heard
 }
 
 // Returns false if the speaker has too many remarks waiting.
-pub fn Chat.add(edit self, speaker: Str, words: Words) -> Bool {
+fn Chat.add(edit self, speaker: Str, words: Words) -> Bool {
   edit member = @members.at_to_edit(speaker)
   if member.waiting.size() >= max_waiting { return false }
   if member.waiting.is_empty() { @speakers.push_back(speaker) }
@@ -101,11 +138,8 @@ pub fn Chat.add(edit self, speaker: Str, words: Words) -> Bool {
   true
 }
 
-// While this is true, leave talk to go out together as the next second begins.
-pub fn Chat.is_busy(self) -> Bool { @sent_count >= single_remarks_per_second }
-
 // Returns none if nothing is waiting, or this second has had its share.
-pub fn Chat.take_next(edit self) -> Remark? {
+fn Chat.take_next(edit self) -> Remark? {
   if @sent_size >= talk_per_second { return none }
   speaker = try @speakers.pop_front()
   remark = @members.at_to_edit(speaker).waiting.pop_front() else panic("a speaker has a remark")
@@ -115,7 +149,7 @@ pub fn Chat.take_next(edit self) -> Remark? {
   remark
 }
 
-pub fn Chat.begin_second(edit self) {
+fn Chat.renew_share(edit self) {
   @sent_size = 0
   @sent_count = 0
 }

@@ -39,7 +39,7 @@ test "after 8 KB, talk waits for the next second" {
   for count in [32, 32, 6] {
     expect chat.is_waiting("ann")
     expect chat.take_lines().size == count
-    chat.begin_second()
+    chat.renew_share()
   }
 }
 

@@ -5,7 +5,7 @@ import tasks
 import ./chat { Chat }
 import ./loom { Loom, Notice, Stage }
 import ./outbox { Batch }
-import ./protocol { Command, Speech }
+import ./protocol { Command }
 import ./roster { Roster }
 
 pub const countdown_begun = tasks.Notify.new()
@@ -112,7 +112,10 @@ pub fn Hall.respond(edit self, edit tx: Tx, name: Str, line: Str, seed: u64) {
     @loom.is_in_line(name)
   }
 
-  if protocol.parse_speech(line) is some(speech) { return @say(edit tx, name, speech) }
+  if protocol.parse_speech(line) is some(speech) {
+    return @chat.say(edit tx, edit @roster, name, speech)
+  }
+
   command = protocol.parse_command(line.lower_ascii())
     else return @roster.tell(edit tx, name, "That isn't a command. Type help.")
   request = Request { name, command, seed }
@@ -142,8 +145,7 @@ pub fn Hall.begin_second(edit self, edit tx: Tx) {
 
   @news_size = 0
   @release_held(edit tx)
-  @chat.begin_second()
-  @pass_on_talk(edit tx)
+  @chat.begin_second(edit tx, edit @roster)
 }
 
 fn Hall.must_wait(self, request: Request) -> Bool {
@@ -181,33 +183,6 @@ fn Hall.run(edit self, edit tx: Tx, request: Request) {
   }
 
   @deliver(edit tx, notices)
-}
-
-// ## Talk
-
-fn Hall.say(edit self, edit tx: Tx, name: Str, speech: Speech) {
-  match speech {
-    :blank => @roster.tell(edit tx, name, "Say what?")
-    :unprintable => @roster.tell(edit tx, name, "Use plain letters, digits and punctuation.")
-    :words(words) => {
-      if not @chat.add(name, words) {
-        return @roster.tell(edit tx, name, "Too much of your talk is waiting. Try again later.")
-      }
-
-      if not @chat.is_busy() { @pass_on_talk(edit tx) }
-    }
-  }
-}
-
-fn Hall.pass_on_talk(edit self, edit tx: Tx) {
-  claim @roster.has_same_names(old @roster) and @has_same_game(old self)
-
-  while @chat.take_next() is some(remark) {
-    text = remark.text()
-    for name in @roster.names() {
-      if @chat.may_hear(name, remark) { @roster.tell(edit tx, name, text) }
-    }
-  }
 }
 
 // ## Outboxes
