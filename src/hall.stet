@@ -3,19 +3,13 @@
 import shared_state { SharedState, Tx, Visitor }
 import tasks
 import ./chat { Chat }
+import ./floodgate { Floodgate, Request }
 import ./loom { Loom, Notice, Stage }
 import ./outbox { Batch }
-import ./protocol { Command }
+import ./protocol
 import ./roster { Roster }
 
 pub const countdown_begun = tasks.Notify.new()
-
-// Once the loom has sent everyone this many bytes in a second, `join`, `start` and `match` wait for
-// a later one. All its other news follows from those, so a flood is slowed without delaying
-// anyone's move.
-const news_per_second = 8 << 10
-
-data Request { name: Text, command: Command, seed: u64 }
 
 pub type Hall {
   roster: Roster = Roster.new(),
@@ -24,28 +18,20 @@ pub type Hall {
   // Each stage at the loom has a new number, so that its seconds are counted from when it began.
   pub readonly countdown: Size = 0,
   stage: Stage = Loom.new().stage(),
-  // The loom's bytes to everyone in this second. Counting private text could betray a motif.
-  news_size: Size = 0,
-  held: Frozen<List<Request>> = Frozen.of([]),  // The commands that are waiting, oldest first.
+  floodgate: Floodgate = Floodgate.new(),
   chat: Chat = Chat.new(),
 }
-  claim every request in @held { request.command is :join | :start | :start_match(_) }
   // **No weaver's `join` is left waiting,** in a panel or a break.
   claim every pub method {
-    if old @holds_no_return() { @holds_no_return() }
+    if old @holds_no_weavers_join() { @holds_no_weavers_join() }
   }
 
-spec fn Hall.holds_no_return(self) -> Bool {
-  every request in @held {
-    not (request.command is :join and @loom.has_seated(request.name))
-  }
-}
+spec fn Hall.holds_no_weavers_join(self) -> Bool { @floodgate.holds_no_weavers_join(@loom) }
 
 spec fn Hall.has_same_game(self, earlier: Hall) -> Bool {
   identical(@loom, earlier.loom)
     and @countdown == earlier.countdown
-    and @held == earlier.held
-    and @news_size == earlier.news_size
+    and @floodgate == earlier.floodgate
 }
 
 pub shared port SharedHall = SharedState<Hall>
@@ -81,7 +67,7 @@ pub fn Hall.exit(edit self, edit tx: Tx, name: Str) {
 
   @roster.remove(name)
   @chat.exit(name)
-  @held.edit_value(requests => requests.retain(request => request.name != name))
+  @floodgate.drop_requests(name)
   notices = @loom.edit_value(current => current.disconnect(name))
   @deliver(edit tx, notices)
   @release_held(edit tx)
@@ -96,7 +82,7 @@ pub fn Hall.is_holding(self, name: Str) -> Bool {
 
   // Their next line may be a move, or the `join` that saves their cards or their match.
   if @loom.is_weaving(name) { return false }
-  @held.any(request => request.name == name) or @chat.is_waiting(name)
+  @floodgate.is_holding(name) or @chat.is_waiting(name)
 }
 
 pub fn Hall.respond(edit self, edit tx: Tx, name: Str, line: Str, seed: u64) {
@@ -119,12 +105,9 @@ pub fn Hall.respond(edit self, edit tx: Tx, name: Str, line: Str, seed: u64) {
   command = protocol.parse_command(line.lower_ascii())
     else return @roster.tell(edit tx, name, "That isn't a command. Type help.")
   request = Request { name, command, seed }
-  if @must_wait(request) {
-    @held.edit_value(requests => requests.push(request))
-  } else {
-    @run(edit tx, request)
-    @release_held(edit tx)
-  }
+  if @floodgate.try_hold(request, @loom) { return }
+  @run(edit tx, request)
+  @release_held(edit tx)
 }
 
 pub fn Hall.is_in_last_second(self) -> Bool { @loom.is_in_last_second() }
@@ -143,35 +126,19 @@ pub fn Hall.count_down(edit self, edit tx: Tx, countdown: Size, seed: u64) {
 pub fn Hall.begin_second(edit self, edit tx: Tx) {
   claim @roster.has_same_names(old @roster)
 
-  @news_size = 0
+  @floodgate.begin_second()
   @release_held(edit tx)
   @chat.begin_second(edit tx, edit @roster)
 }
 
-fn Hall.must_wait(self, request: Request) -> Bool {
-  Request { name, command, .. } = request
-  if @news_size < news_per_second { return false }
-
-  // A weaver waits only to cut a break short. Their pace limits their joins, and they can't
-  // reconnect to get round it.
-  if @loom.is_weaving(name) {
-    return command is :start and @loom.is_between_panels(name) and @loom.is_in_line(name)
-  }
-
-  command is :join | :start | :start_match(_)
-}
-
 // Call this after any change at the loom, since one that seats a player ends their wait.
 fn Hall.release_held(edit self, edit tx: Tx) {
-  claim @roster.has_same_names(old @roster) and @holds_no_return()
+  claim @roster.has_same_names(old @roster) and @holds_no_weavers_join()
   claim every name: Text {
     if (old @loom).is_in_line(name) { @loom.is_in_line(name) }
   }
 
-  while @held.find_where(request => not @must_wait(request)) is some(at) {
-    request = @held.edit_value(requests => requests.remove(at))
-    @run(edit tx, request)
-  }
+  while @floodgate.release_next(@loom) is some(request) { @run(edit tx, request) }
 }
 
 fn Hall.run(edit self, edit tx: Tx, request: Request) {
@@ -215,7 +182,7 @@ fn Hall.deliver(edit self, edit tx: Tx, notices: [Notice]) {
   for notice in notices {
     match notice {
       :everyone(text) => {
-        @news_size += text.size
+        @floodgate.count_news(text.size)
         @roster.tell_everyone(edit tx, text)
       }
       :only(name, text) => @roster.tell(edit tx, name, text)

@@ -270,7 +270,7 @@ test "whoever goes, and whenever, nothing is left waiting for them" (events: Lis
       :silence(seconds) => {
         for _ in 0..seconds { hall.tick(edit tx, seed) }
       }
-      :busy_second => hall.news_size = news_per_second
+      :busy_second => hall.floodgate.count_news(floodgate.news_per_second)
       :noisy_second => hall.make_noise(edit tx)
     }
   }
@@ -459,7 +459,7 @@ test "a player's waiting command stops holding up their next line once they're s
     hall.respond(edit tx, name, "join", seed)
   }
 
-  hall.news_size = news_per_second
+  hall.floodgate.count_news(floodgate.news_per_second)
   hall.respond(edit tx, "ann", "start", seed)
   hall.fill(edit tx, "join")
   hall.respond(edit tx, "bob", each("join", "start", "match"), seed)
