@@ -2,9 +2,10 @@
 import shared_state
 import tasks
 import ./hall { SharedHall }
+import ./stage_counter
 import ./talk
 
-// Each countdown gets this much extra, since players are told of it a little after it begins.
+// Each stage gets this much extra, since players are told of it a little after it begins.
 // A turn has two, before and after its warning, and they have to fit in a second with `catch_up`.
 const grace = 250ms
 
@@ -20,7 +21,7 @@ fn run_flood_clock() {
   }
 }
 
-fn current_countdown() -> Size { shared_state.read(SharedHall, state => state.countdown) }
+fn current_stage_number() -> Size { shared_state.read(SharedHall, state => state.stage_number()) }
 
 // Lets the connections read what has arrived, so that the clock doesn't beat a line that was typed
 // in time. They run during each sleep, so on a slow server this takes longer than one sleep would.
@@ -28,26 +29,26 @@ fn catch_up() {
   for _ in 0..30 { _ = tasks.sleep(1ms) }
 }
 
-// Gives the loom a tick for each whole second from now, until another countdown begins.
-fn run_countdown() {
-  countdown = current_countdown()
+// Gives the loom a tick for each whole second from now, until another stage begins.
+fn time_stage() {
+  stage_number = current_stage_number()
   var due = Clock.monotonic() + grace + 1s
   loop {
-    is_over = hall.countdown_begun.wait_until(
+    is_over = stage_counter.stage_begun.wait_until(
       due - Clock.monotonic(),
-      () => current_countdown() != countdown,
+      () => current_stage_number() != stage_number,
     )
     if is_over or tasks.is_canceled() { return }
 
     if shared_state.read(SharedHall, state => state.is_in_last_second()) { catch_up() }
     seed = talk.fresh_seed()
-    shared_state.change(SharedHall, (state, tx) => state.count_down(edit tx, countdown, seed))
+    shared_state.change(SharedHall, (state, tx) => state.count_down(edit tx, stage_number, seed))
     due = next_due(due)
   }
 }
 
 fn run_turn_clock() {
-  while not tasks.is_canceled() { run_countdown() }
+  while not tasks.is_canceled() { time_stage() }
 }
 
 pub fn run() { _ = tasks.all(run_flood_clock, run_turn_clock) }

@@ -1,23 +1,19 @@
-// The state that connections share: the loom, the chat, who is here, and what each has yet to be
-// sent.
+// The state that connections and clocks share. The hall lets players in and out, hands each line to
+// the chat or the loom, and passes on what the loom says. Each of its fields has its own module.
 import shared_state { SharedState, Tx, Visitor }
-import tasks
 import ./chat { Chat }
 import ./floodgate { Floodgate, Request }
-import ./loom { Loom, Notice, Stage }
+import ./loom { Loom, Notice }
 import ./outbox { Batch }
 import ./protocol
 import ./roster { Roster }
-
-pub const countdown_begun = tasks.Notify.new()
+import ./stage_counter { StageCounter }
 
 pub type Hall {
   roster: Roster = Roster.new(),
   // Frozen, so that emptying an outbox doesn't copy it.
   loom: Frozen<Loom> = Frozen.of(Loom.new()),
-  // Each stage at the loom has a new number, so that its seconds are counted from when it began.
-  pub readonly countdown: Size = 0,
-  stage: Stage = Loom.new().stage(),
+  stages: StageCounter = StageCounter.new(),
   floodgate: Floodgate = Floodgate.new(),
   chat: Chat = Chat.new(),
 }
@@ -29,9 +25,7 @@ pub type Hall {
 spec fn Hall.holds_no_weavers_join(self) -> Bool { @floodgate.holds_no_weavers_join(@loom) }
 
 spec fn Hall.has_same_game(self, earlier: Hall) -> Bool {
-  identical(@loom, earlier.loom)
-    and @countdown == earlier.countdown
-    and @floodgate == earlier.floodgate
+  identical(@loom, earlier.loom) and @stages == earlier.stages and @floodgate == earlier.floodgate
 }
 
 pub shared port SharedHall = SharedState<Hall>
@@ -42,6 +36,8 @@ fn Hall.visit_tables(edit self, edit visitor: Visitor) {
 }
 
 pub fn new() -> SharedState<Hall> { shared_state.new(Hall {}, Hall.visit_tables) }
+
+// ## Players
 
 // Returns false if the name is taken. A weaver's name stays taken until their panel or match is
 // over, even if they've gone, or a stranger could use it to see their motif.
@@ -68,9 +64,7 @@ pub fn Hall.exit(edit self, edit tx: Tx, name: Str) {
   @roster.remove(name)
   @chat.exit(name)
   @floodgate.drop_requests(name)
-  notices = @loom.edit_value(current => current.disconnect(name))
-  @deliver(edit tx, notices)
-  @release_held(edit tx)
+  @change_loom(edit tx, :gone(name))
 }
 
 pub fn Hall.is_weaving(self, name: Str) -> Bool { @loom.is_weaving(name) }
@@ -105,21 +99,20 @@ pub fn Hall.respond(edit self, edit tx: Tx, name: Str, line: Str, seed: u64) {
   command = protocol.parse_command(line.lower_ascii())
     else return @roster.tell(edit tx, name, "That isn't a command. Type help.")
   request = Request { name, command, seed }
-  if @floodgate.try_hold(request, @loom) { return }
-  @run(edit tx, request)
-  @release_held(edit tx)
+  if not @floodgate.try_hold(request, @loom) { @change_loom(edit tx, :typed(request)) }
 }
+
+// ## Clocks
+
+pub fn Hall.stage_number(self) -> Size { @stages.number }
 
 pub fn Hall.is_in_last_second(self) -> Bool { @loom.is_in_last_second() }
 
-// Call this as each second of that countdown ends.
-pub fn Hall.count_down(edit self, edit tx: Tx, countdown: Size, seed: u64) {
+// Call this as each second of that stage ends. It does nothing once another stage has begun.
+pub fn Hall.count_down(edit self, edit tx: Tx, stage_number: Size, seed: u64) {
   claim @roster.has_same_names(old @roster)
 
-  if countdown != @countdown { return }
-  notices = @loom.edit_value(current => current.tick(seed))
-  @deliver(edit tx, notices)
-  @release_held(edit tx)
+  if stage_number == @stages.number { @change_loom(edit tx, :tick(seed)) }
 }
 
 // Call this once a second, to let out more of a flood.
@@ -129,27 +122,6 @@ pub fn Hall.begin_second(edit self, edit tx: Tx) {
   @floodgate.begin_second()
   @release_held(edit tx)
   @chat.begin_second(edit tx, edit @roster)
-}
-
-// Call this after any change at the loom, since one that seats a player ends their wait.
-fn Hall.release_held(edit self, edit tx: Tx) {
-  claim @roster.has_same_names(old @roster) and @holds_no_weavers_join()
-  claim every name: Text {
-    if (old @loom).is_in_line(name) { @loom.is_in_line(name) }
-  }
-
-  while @floodgate.release_next(@loom) is some(request) { @run(edit tx, request) }
-}
-
-fn Hall.run(edit self, edit tx: Tx, request: Request) {
-  claim @roster.has_same_names(old @roster)
-
-  Request { name, command, seed } = request
-  notices = @loom.edit_value(current => current.run(name, command, seed)) catch refusal {
-    return @roster.tell(edit tx, name, refusal.reason)
-  }
-
-  @deliver(edit tx, notices)
 }
 
 // ## Outboxes
@@ -169,15 +141,45 @@ pub fn Hall.set_stalled(edit self, name: Str, is_stalled: Bool) {
   @roster.set_stalled(name, is_stalled)
 }
 
-// Call this with the result of each change at the loom.
-fn Hall.deliver(edit self, edit tx: Tx, notices: [Notice]) {
+// ## Changing the loom
+
+type LoomEvent = typed(Request) | gone(name: Text) | tick(seed: u64)
+
+// Change the loom only this way. A change that seats a player ends their wait at the floodgate.
+fn Hall.change_loom(edit self, edit tx: Tx, event: LoomEvent) {
+  @apply(edit tx, event)
+  @release_held(edit tx)
+}
+
+fn Hall.release_held(edit self, edit tx: Tx) {
+  claim @roster.has_same_names(old @roster) and @holds_no_weavers_join()
+  claim every name: Text {
+    if (old @loom).is_in_line(name) { @loom.is_in_line(name) }
+  }
+
+  while @floodgate.release_next(@loom) is some(request) { @apply(edit tx, :typed(request)) }
+}
+
+// Gives the loom one event, restarts the clock if that begins a stage, and tells the players.
+fn Hall.apply(edit self, edit tx: Tx, event: LoomEvent) {
   claim @roster.has_same_names(old @roster)
 
-  if @loom.stage() != @stage {
-    @stage = @loom.stage()
-    @countdown += 1
-    tx.wake_all(countdown_begun)
+  notices = match event {
+    :typed(Request { name, command, seed }) => {
+      @loom.edit_value(current => current.run(name, command, seed)) catch refusal {
+        return @roster.tell(edit tx, name, refusal.reason)
+      }
+    }
+    :gone(name) => @loom.edit_value(current => current.disconnect(name))
+    :tick(seed) => @loom.edit_value(current => current.tick(seed))
   }
+
+  @stages.advance_to(edit tx, @loom.stage())
+  @deliver(edit tx, notices)
+}
+
+fn Hall.deliver(edit self, edit tx: Tx, notices: [Notice]) {
+  claim @roster.has_same_names(old @roster)
 
   for notice in notices {
     match notice {

@@ -6,7 +6,7 @@ const seed: u64 = 7
 
 // A second passes on both clocks.
 fn Hall.tick(edit self, edit tx: Tx, seed_for_deal: u64) {
-  @count_down(edit tx, @countdown, seed_for_deal)
+  @count_down(edit tx, @stage_number(), seed_for_deal)
   @begin_second(edit tx)
 }
 
