@@ -3,7 +3,6 @@ import shared_state
 import tasks
 import ./hall { SharedHall }
 import ./stage_counter
-import ./talk
 
 // Each stage gets this much extra, since players are told of it a little after it begins.
 // A turn has two, before and after its warning, and they have to fit in a second with `catch_up`.
@@ -41,7 +40,7 @@ fn time_stage() {
     if is_over or tasks.is_canceled() { return }
 
     if shared_state.read(SharedHall, state => state.is_in_last_second()) { catch_up() }
-    seed = talk.fresh_seed()
+    seed = hall.fresh_seed()
     shared_state.change(SharedHall, (state, tx) => state.count_down(edit tx, stage_number, seed))
     due = next_due(due)
   }

@@ -37,6 +37,9 @@ fn Hall.visit_tables(edit self, edit visitor: Visitor) {
 
 pub fn new() -> SharedState<Hall> { shared_state.new(Hall {}, Hall.visit_tables) }
 
+// Give each call of `respond` and `count_down` its own, since either may deal a panel.
+pub fn fresh_seed() -> u64 { Random.bytes(8).load_le64(0) }
+
 // ## Players
 
 // Returns false if the name is taken. A weaver's name stays taken until their panel or match is

@@ -35,9 +35,6 @@ fn has_output(guest: Guest) -> Bool {
   shared_state.read(SharedHall, state => state.has_output(guest.name))
 }
 
-// Each command and each second gets its own, since either may deal a panel.
-pub fn fresh_seed() -> u64 { Random.bytes(8).load_le64(0) }
-
 pub fn handle_connection(edit connection: listener.Connection) {
   var allowance = Bucket.full(pace, Clock.monotonic())
   guest = admit(edit connection, edit allowance) else return
@@ -62,20 +59,23 @@ pub fn handle_connection(edit connection: listener.Connection) {
     typed = line.utf8_lossy()
     if typed.trim().is_empty() { continue }
     if typed.trim().lower_ascii() == "quit" { return send_to(edit connection, guest, "Goodbye.\n") }
-    seed = fresh_seed()
+    seed = hall.fresh_seed()
     shared_state.change(SharedHall, (state, tx) => state.respond(edit tx, guest.name, typed, seed))
   }
 }
 
-// A read gives way to every other typist, which in a flood could cost a weaver seconds for one
-// burst. So this takes a weaver's next line without a wait, if it has arrived and isn't too long.
+// Each of the listener's reads may give way to every other typist, which in a flood could cost a
+// weaver seconds for one burst. So this takes a weaver's next line straight from the buffer, and
+// drops its `\n` or `\r\n` as a read would. It leaves an unfinished or overlong line to the read.
 fn take_weavers_line(edit connection: listener.Connection, guest: Guest) -> List<u8>? {
-  end = try connection.buffered().first_items(max_line_size + 2).find('\n')
-  line = copy connection.buffered()[..end].strip_suffix("\r") else connection.buffered()[..end]
-  if line.size > max_line_size { return none }
+  arrived = connection.buffered()
+  newline_at = try arrived.find('\n')
+  size = if arrived[..newline_at].ends_with("\r") { newline_at - 1 } else { newline_at }
+  if size > max_line_size { return none }
   if not shared_state.read(SharedHall, state => state.is_weaving(guest.name)) { return none }
 
-  connection.skip(end + 1)
+  line = copy arrived[..size]
+  connection.skip(newline_at + 1)
   line
 }
 
