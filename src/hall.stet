@@ -5,7 +5,7 @@ import ./chat { Chat }
 import ./floodgate { Floodgate, Request }
 import ./loom { Loom, Notice }
 import ./outbox { Batch }
-import ./protocol
+import ./protocol { Message }
 import ./roster { Roster }
 import ./stage_counter { StageCounter }
 
@@ -82,27 +82,23 @@ pub fn Hall.is_holding(self, name: Str) -> Bool {
   @floodgate.is_holding(name) or @chat.is_waiting(name)
 }
 
-pub fn Hall.respond(edit self, edit tx: Tx, name: Str, line: Str, seed: u64) {
+pub fn Hall.respond(edit self, edit tx: Tx, name: Str, message: Message, seed: u64) {
   claim @roster.has_same_names(old @roster)
 
   // **Talking is never a move.**
-  claim if protocol.parse_speech(line) is not none { @has_same_game(old self) }
+  claim if message is :talk(_) { @has_same_game(old self) }
 
   // **A weaver's `join` puts them in line at once.**
-  claim if protocol.parse_speech(line) is none
-      and protocol.parse_command(line.lower_ascii()) == :join
-      and old @loom.has_seated(name) {
-    @loom.is_in_line(name)
-  }
+  claim if message is :command(:join) and old @loom.has_seated(name) { @loom.is_in_line(name) }
 
-  if protocol.parse_speech(line) is some(speech) {
-    return @chat.say(edit tx, edit @roster, name, speech)
+  match message {
+    :talk(speech) => @chat.say(edit tx, edit @roster, name, speech)
+    :unknown => @roster.tell(edit tx, name, "That isn't a command. Type help.")
+    :command(command) => {
+      request = Request { name, command, seed }
+      if not @floodgate.try_hold(request, @loom) { @change_loom(edit tx, :typed(request)) }
+    }
   }
-
-  command = protocol.parse_command(line.lower_ascii())
-    else return @roster.tell(edit tx, name, "That isn't a command. Type help.")
-  request = Request { name, command, seed }
-  if not @floodgate.try_hold(request, @loom) { @change_loom(edit tx, :typed(request)) }
 }
 
 // ## Clocks

@@ -4,6 +4,11 @@ import ./samples { names }
 
 const seed: u64 = 7
 
+fn Hall.hear(edit self, edit tx: Tx, name: Str, line: Str) {
+  :message(message) = protocol.parse_line(line) else panic("this line never reaches the hall")
+  @respond(edit tx, name, message, seed)
+}
+
 // A second passes on both clocks.
 fn Hall.tick(edit self, edit tx: Tx, seed_for_deal: u64) {
   @count_down(edit tx, @stage_number(), seed_for_deal)
@@ -14,8 +19,8 @@ fn Hall.tick(edit self, edit tx: Tx, seed_for_deal: u64) {
 fn hall_with_panel(edit tx: Tx) -> Hall {
   var hall = Hall {}
   for name in names + ["di"] { expect hall.enter(edit tx, name) }
-  for name in names { hall.respond(edit tx, name, "join", seed) }
-  hall.respond(edit tx, "ann", "start", seed)
+  for name in names { hall.hear(edit tx, name, "join") }
+  hall.hear(edit tx, "ann", "start")
   hall
 }
 
@@ -35,19 +40,19 @@ test "a weaver who has gone is told nothing, and their name is taken until the m
   var tx = Tx.for_test(), hall = Hall {}
   for name in names {
     expect hall.enter(edit tx, name)
-    hall.respond(edit tx, name, "join", seed)
+    hall.hear(edit tx, name, "join")
   }
 
-  hall.respond(edit tx, "ann", "match", seed)
+  hall.hear(edit tx, "ann", "match")
   hall.exit(edit tx, "cy")
   for _ in 0..3 {
-    for name in names[..2] { hall.respond(edit tx, name, "join", seed) }
+    for name in names[..2] { hall.hear(edit tx, name, "join") }
     for _ in 0..30 {
       expect not hall.enter(edit tx, "cy")
       hall.tick(edit tx, seed)
     }
 
-    for name in names[..2] { hall.respond(edit tx, name, "leave", seed) }
+    for name in names[..2] { hall.hear(edit tx, name, "leave") }
   }
 
   expect hall.take_outbox("ann").text.contains("Match after 3 of 3 panels")
@@ -56,7 +61,7 @@ test "a weaver who has gone is told nothing, and their name is taken until the m
 
 test "a watcher's name is free as soon as they've gone, even if they were in line" {
   var tx = Tx.for_test(), hall = hall_with_panel(edit tx)
-  hall.respond(edit tx, "di", "join", seed)
+  hall.hear(edit tx, "di", "join")
   hall.exit(edit tx, "di")
   expect hall.enter(edit tx, "di")
 }
@@ -65,8 +70,8 @@ test "a motif reaches only its own weaver's outbox" {
   var tx = Tx.for_test(), hall = hall_with_panel(edit tx)
   dealt = panel.deal(seed)
   for at, name in ["ann", "bob", "cy", "cy", "bob", "ann"] {
-    hall.respond(edit tx, name, "take {dealt.market[at]}", seed)
-    for asker in names + ["di"] { hall.respond(edit tx, asker, "look", seed) }
+    hall.hear(edit tx, name, "take {dealt.market[at]}")
+    for asker in names + ["di"] { hall.hear(edit tx, asker, "look") }
   }
 
   for _ in 0..2 * 120 { hall.tick(edit tx, seed) }
@@ -100,12 +105,12 @@ fn Hall.pester(edit self, edit tx: Tx, name: Str, act: Act) {
     :move => {
       if not @loom.is_weaving(name) { return }
       for card in panel.deal(seed).market {
-        for verb in ["take", "weave"] { @respond(edit tx, name, "{verb} {card}", seed) }
+        for verb in ["take", "weave"] { @hear(edit tx, name, "{verb} {card}") }
       }
     }
-    :talk => @respond(edit tx, name, "say {longest_words}", seed)
-    :start_match => @respond(edit tx, name, "match", seed)
-    else => @respond(edit tx, name, act.name, seed)
+    :talk => @hear(edit tx, name, "say {longest_words}")
+    :start_match => @hear(edit tx, name, "match")
+    else => @hear(edit tx, name, act.name)
   }
 }
 
@@ -162,7 +167,7 @@ test "however late the server gets round to a reader, they miss nothing" (
 fn Hall.fill(edit self, edit tx: Tx, line: Str) {
   for pest in 0..499 {
     _ = @enter(edit tx, pest_name(pest))
-    @respond(edit tx, pest_name(pest), line, seed)
+    @hear(edit tx, pest_name(pest), line)
   }
 }
 
@@ -170,7 +175,7 @@ test "when a full hall joins at once, all are in line within four seconds, in or
   var hall = Hall {}, tx = Tx.for_test()
   expect hall.enter(edit tx, "ann")
   hall.fill(edit tx, "join")
-  hall.respond(edit tx, "ann", "join", seed)
+  hall.hear(edit tx, "ann", "join")
   for _ in 0..4 { hall.tick(edit tx, seed) }
 
   text = hall.take_outbox("ann").text
@@ -199,7 +204,7 @@ test "in a panel, a flood of joins delays no command but a watcher's join, start
     "help",
     "say hi",
   )
-  hall.respond(edit tx, name, line, seed)
+  hall.hear(edit tx, name, line)
   expect hall.is_holding(name) == (name == "di" and line is "join" | "start" | "match")
   expect hall.is_holding(name) != hall.has_output(name)
 }
@@ -251,7 +256,7 @@ test "a full hall's busiest second doesn't cut off a reader" {
 // A stranger uses up this second's share of talk, and goes.
 fn Hall.make_noise(edit self, edit tx: Tx) {
   expect @enter(edit tx, "noisy")
-  while not @is_holding("noisy") { @respond(edit tx, "noisy", "say {longest_words}", seed) }
+  while not @is_holding("noisy") { @hear(edit tx, "noisy", "say {longest_words}") }
   @exit(edit tx, "noisy")
 }
 
@@ -296,7 +301,7 @@ test "whatever I say, the others get it under my name, or nothing" (bytes: List<
   var tx = Tx.for_test(), hall = hall_with_panel(edit tx)
   for name in names + ["di"] { _ = hall.take_outbox(name) }
   text = if each(false, true) { bytes.map(byte => byte % 128) } else { bytes }
-  hall.respond(edit tx, "ann", "say {text.utf8_lossy()}", seed)
+  hall.hear(edit tx, "ann", "say {text.utf8_lossy()}")
 
   var words = copy text
   while words.first() is some(' ' | '\t') { _ = words.remove(0) }
@@ -320,7 +325,7 @@ test "each row of talk on a terminal begins with the speaker's name, and no word
   for name in [speaker[..], "bob"] { expect hall.enter(edit tx, name) }
   _ = hall.take_outbox("bob")
   words = "<{runs.map(((byte, size)) => "{Char(byte)}".repeat(size)).join("")}>"
-  hall.respond(edit tx, speaker, "say {words}", seed)
+  hall.hear(edit tx, speaker, "say {words}")
 
   var shown = ""
   for line in hall.take_outbox("bob").text.lines() {
@@ -365,7 +370,7 @@ test "a flood of talk delays nothing but talk" {
   hall.make_noise(edit tx)
   _ = hall.take_outbox("di")
   line = each("say hi", "say", "say é", "join", "start", "match", "leave", "look")
-  hall.respond(edit tx, "di", line, seed)
+  hall.hear(edit tx, "di", line)
   expect hall.is_holding("di") == (line == "say hi")
   expect hall.is_holding("di") != hall.has_output("di")
 }
@@ -375,12 +380,12 @@ test "a weaver's move doesn't wait behind their talk, of which 330 lines may wai
   hall.make_noise(edit tx)
   _ = hall.take_outbox("ann")
   for number in 0..=330 {
-    hall.respond(edit tx, "ann", "say {number}", seed)
+    hall.hear(edit tx, "ann", "say {number}")
     expect not hall.is_holding("ann")
   }
 
   expect hall.take_outbox("ann").text == "Too much of your talk is waiting. Try again later.\n"
-  hall.respond(edit tx, "ann", "take {panel.deal(seed).market[0]}", seed)
+  hall.hear(edit tx, "ann", "take {panel.deal(seed).market[0]}")
   expect hall.take_outbox("ann").text.starts_with("ann takes ")
   hall.tick(edit tx, seed)
   expect hall.take_outbox("ann").text
@@ -390,7 +395,7 @@ test "a weaver's move doesn't wait behind their talk, of which 330 lines may wai
 test "talk that waits doesn't reach a newcomer, or outlast its speaker" {
   var tx = Tx.for_test(), hall = hall_with_panel(edit tx)
   hall.make_noise(edit tx)
-  for name in ["di", "ann"] { hall.respond(edit tx, name, "say hi", seed) }
+  for name in ["di", "ann"] { hall.hear(edit tx, name, "say hi") }
   hall.exit(edit tx, "di")
   expect hall.enter(edit tx, "di")
   for name in ["di", "bob"] { _ = hall.take_outbox(name) }
@@ -405,15 +410,15 @@ test "talk that waits doesn't reach a newcomer, or outlast its speaker" {
 fn hall_with_match(edit tx: Tx) -> Hall {
   var hall = Hall {}
   for name in names { expect hall.enter(edit tx, name) }
-  for name in names[..2] { hall.respond(edit tx, name, "join", seed) }
-  for line in ["match", "leave"] { hall.respond(edit tx, "bob", line, seed) }
+  for name in names[..2] { hall.hear(edit tx, name, "join") }
+  for line in ["match", "leave"] { hall.hear(edit tx, "bob", line) }
   hall
 }
 
 // The break has just begun, and only ann is in line.
 fn hall_in_break(edit tx: Tx) -> Hall {
   var hall = hall_with_match(edit tx)
-  for line in ["leave", "join"] { hall.respond(edit tx, "ann", line, seed) }
+  for line in ["leave", "join"] { hall.hear(edit tx, "ann", line) }
   hall
 }
 
@@ -424,12 +429,12 @@ test "a weaver's join in a break's last second doesn't wait, whatever they typed
   hall.fill(edit tx, "join")
   earlier = each("who", "start", "match", "say brb", "join\nleave", "join\nstart\nleave")
   for line in earlier.lines() {
-    hall.respond(edit tx, "bob", line, seed)
+    hall.hear(edit tx, "bob", line)
     expect not hall.is_holding("bob")
   }
 
   _ = hall.take_outbox("bob")
-  hall.respond(edit tx, "bob", "join", seed)
+  hall.hear(edit tx, "bob", "join")
   expect hall.take_outbox("bob").text.starts_with("bob is number ")
   hall.tick(edit tx, seed)
   expect hall.take_outbox("bob").text.starts_with("Panel 2 of 2.\n")
@@ -439,11 +444,11 @@ test "a weaver's join in a panel's last second doesn't wait, however the turn th
   var tx = Tx.for_test(), hall = hall_with_match(edit tx)
   for _ in 0..119 { hall.tick(edit tx, seed) }
   hall.fill(edit tx, "join")
-  hall.respond(edit tx, "bob", "join", seed)
+  hall.hear(edit tx, "bob", "join")
   expect not hall.is_holding("bob") and hall.loom.is_in_line("bob")
 
   match each(0, 1, 2) {
-    0 => hall.respond(edit tx, "ann", "leave", seed)
+    0 => hall.hear(edit tx, "ann", "leave")
     1 => hall.exit(edit tx, "ann")
     else => hall.tick(edit tx, seed)  // She runs out of time.
   }
@@ -456,13 +461,13 @@ test "a player's waiting command stops holding up their next line once they're s
   var hall = Hall {}, tx = Tx.for_test()
   for name in names {
     expect hall.enter(edit tx, name)
-    hall.respond(edit tx, name, "join", seed)
+    hall.hear(edit tx, name, "join")
   }
 
   hall.floodgate.count_news(floodgate.news_per_second)
-  hall.respond(edit tx, "ann", "start", seed)
+  hall.hear(edit tx, "ann", "start")
   hall.fill(edit tx, "join")
-  hall.respond(edit tx, "bob", each("join", "start", "match"), seed)
+  hall.hear(edit tx, "bob", each("join", "start", "match"))
   expect hall.is_holding("bob")
   hall.tick(edit tx, seed)
   expect not hall.is_holding("bob") and hall.take_outbox("bob").text.contains("already")
@@ -473,7 +478,7 @@ test "in a break, a watcher's join and a weaver's start still wait for a flood" 
   var tx = Tx.for_test(), hall = hall_in_break(edit tx)
   hall.fill(edit tx, "join")
   for (name, line) in [("bob", "join"), ("bob", "start"), ("cy", "join")] {
-    hall.respond(edit tx, name, line, seed)
+    hall.hear(edit tx, name, line)
   }
 
   expect hall.is_holding("cy") and hall.loom.is_between_panels("bob")

@@ -1,7 +1,10 @@
 // What a client may type.
 import ./matches { Rounds }
 
+pub const max_line_size = 256  // This doesn't count the line's ending.
 pub const max_name_size = 12
+
+// ## Names
 
 pub spec fn is_plain_word(name: Str) -> Bool {
   name.size > 0 and every byte in name.bytes { '!' <= byte <= '~' }
@@ -25,6 +28,40 @@ expect parse_name("abcdefghijkl") == "abcdefghijkl"
 test "a name is one short, plain word" {
   expect parse_name(each("", "ann lee", "abcdefghijklm", "a\rb", "änn")) is none
 }
+
+// ## Lines after the name
+
+// A blank line and `quit` concern only the connection, and the hall responds to any other.
+pub type Line = blank | quit | message(Message)
+pub type Message = talk(Speech) | command(Command) | unknown
+
+pub fn parse_line(line: Str) -> Line {
+  // Talk is never taken for anything else, and any other command is passed on as it was read.
+  claim if parse_speech(line) is some(speech) {
+    result == :message(:talk(speech))
+  } else if parse_command(line.lower_ascii()) is some(command) {
+    result == :message(:command(command))
+  }
+
+  if parse_speech(line) is some(speech) { return :message(:talk(speech)) }
+  lowered = line.lower_ascii()
+  if parse_command(lowered) is some(command) { return :message(:command(command)) }
+  match lowered.trim() {
+    "" => :blank
+    "quit" => :quit
+    else => :message(:unknown)
+  }
+}
+
+test parse_line {
+  " \t"      => :blank
+  " QUIT "   => :quit
+  "quit now" => :message(:unknown)
+  "Take 135" => :message(:command(:draft("135")))
+  "SAY Quit" => :message(:talk(:words("Quit")))
+}
+
+// ## Commands
 
 pub type Command =
   | join
@@ -106,6 +143,8 @@ test "only spaces and tabs are dropped from the ends of what's said" {
   stray = each("\r", "\u{b}", "\u{c}", "\u{a0}")
   expect parse_speech(each("say {stray}a", "say a{stray}", "say {stray}")) == :unprintable
 }
+
+// ## Help
 
 pub const help = """
   Up to three weavers draft six lifting cards, and then weave them in turns, one row each.

@@ -6,10 +6,8 @@ import tasks
 import server/listener
 import ./hall { SharedHall }
 import ./outbox
-import ./protocol
+import ./protocol { Message, max_line_size }
 import ./roster
-
-const max_line_size = 256
 
 // A client that types faster than this is slowed down.
 const pace = BucketLimit { n: 10, per: 1s, burst: 30 }
@@ -35,6 +33,11 @@ fn has_output(guest: Guest) -> Bool {
   shared_state.read(SharedHall, state => state.has_output(guest.name))
 }
 
+fn pass_to_hall(guest: Guest, message: Message) {
+  seed = hall.fresh_seed()
+  shared_state.change(SharedHall, (state, tx) => state.respond(edit tx, guest.name, message, seed))
+}
+
 pub fn handle_connection(edit connection: listener.Connection) {
   var allowance = Bucket.full(pace, Clock.monotonic())
   guest = admit(edit connection, edit allowance) else return
@@ -56,11 +59,11 @@ pub fn handle_connection(edit connection: listener.Connection) {
       else continue
     if not keep_pace(edit connection, edit allowance) { return }
 
-    typed = line.utf8_lossy()
-    if typed.trim().is_empty() { continue }
-    if typed.trim().lower_ascii() == "quit" { return send_to(edit connection, guest, "Goodbye.\n") }
-    seed = hall.fresh_seed()
-    shared_state.change(SharedHall, (state, tx) => state.respond(edit tx, guest.name, typed, seed))
+    match protocol.parse_line(line.utf8_lossy()) {
+      :blank => {}
+      :quit => return send_to(edit connection, guest, "Goodbye.\n")
+      :message(message) => pass_to_hall(guest, message)
+    }
   }
 }
 
