@@ -55,7 +55,7 @@ fn Floodgate.must_wait(self, request: Request, loom: Loom) -> Bool {
 
   // A weaver waits only to cut a break short. Their pace limits their joins, and they can't
   // reconnect to get round it.
-  if loom.is_weaving(name) {
+  if loom.keeps_seat_for(name) {
     return command is :start and loom.is_between_panels(name) and loom.is_in_line(name)
   }
 

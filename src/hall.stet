@@ -51,7 +51,7 @@ pub fn Hall.enter(edit self, edit tx: Tx, name: Str) -> Bool {
     @roster.has(other) == ((old @roster).has(other) or (result and other == name))
   }
 
-  if @roster.has(name) or @loom.is_weaving(name) { return false }
+  if @roster.has(name) or @loom.keeps_seat_for(name) { return false }
   @roster.add(name)
   @chat.enter(name)
   @roster.tell(edit tx, name, "Welcome, {name}.\n{protocol.help}")
@@ -70,7 +70,7 @@ pub fn Hall.exit(edit self, edit tx: Tx, name: Str) {
   @change_loom(edit tx, :gone(name))
 }
 
-pub fn Hall.is_weaving(self, name: Str) -> Bool { @loom.is_weaving(name) }
+pub fn Hall.keeps_seat_for(self, name: Str) -> Bool { @loom.keeps_seat_for(name) }
 
 // While this is true, don't pass on the player's next line. It ends with some output for them.
 pub fn Hall.is_holding(self, name: Str) -> Bool {
@@ -78,7 +78,7 @@ pub fn Hall.is_holding(self, name: Str) -> Bool {
   claim if @loom.has_seated(name) { not result }
 
   // Their next line may be a move, or the `join` that saves their cards or their match.
-  if @loom.is_weaving(name) { return false }
+  if @loom.keeps_seat_for(name) { return false }
   @floodgate.is_holding(name) or @chat.is_waiting(name)
 }
 

@@ -103,7 +103,7 @@ fn Hall.pester(edit self, edit tx: Tx, name: Str, act: Act) {
   match act {
     :reconnect => @exit(edit tx, name)
     :move => {
-      if not @loom.is_weaving(name) { return }
+      if not @loom.keeps_seat_for(name) { return }
       for card in panel.deal(seed).market {
         for verb in ["take", "weave"] { @hear(edit tx, name, "{verb} {card}") }
       }
@@ -286,7 +286,7 @@ test "whoever goes, and whenever, nothing is left waiting for them" (events: Lis
   }
 
   for pest in 0..4 {
-    expect not hall.is_holding(pest_name(pest)) and not hall.loom.is_weaving(pest_name(pest))
+    expect not hall.is_holding(pest_name(pest)) and not hall.loom.keeps_seat_for(pest_name(pest))
     expect not hall.chat.is_waiting(pest_name(pest))
   }
 }

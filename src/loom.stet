@@ -75,19 +75,21 @@ pub fn Loom.new() -> Loom {
   Loom {}
 }
 
-fn Loom.is_busy(self) -> Bool { @latest is some(game) and game.phase() is not :finished }
+// This is false in a match's break, though the loom isn't free then.
+fn Loom.is_mid_panel(self) -> Bool { @latest is some(game) and game.phase() is not :finished }
 
-pub fn Loom.is_weaving(self, name: Str) -> Bool {
+// A weaver keeps their seat until their panel or match is over, even if they've gone.
+pub fn Loom.keeps_seat_for(self, name: Str) -> Bool {
   claim result == @has_seated(name)
 
   if @current_match is some(current) and current.weavers.has(name) { return true }
-  @is_busy() and @latest is some(game) and game.seat_of(name) is not none
+  @is_mid_panel() and @latest is some(game) and game.seat_of(name) is not none
 }
 
 pub fn Loom.is_between_panels(self, weaver: Str) -> Bool {
   claim result == (@is_in_break() and @has_seated(weaver))
 
-  not @is_busy() and @current_match is some(current) and current.weavers.has(weaver)
+  not @is_mid_panel() and @current_match is some(current) and current.weavers.has(weaver)
 }
 
 pub fn Loom.is_in_line(self, name: Str) -> Bool { @line.has(name) }
@@ -99,12 +101,12 @@ pub data Stage { moves_made: Int?, is_warned: Bool }
 pub fn Loom.stage(self) -> Stage {
   Stage {
     moves_made: @latest.map(game => game.cards_drafted + game.fabric.rows.size),
-    is_warned: @is_busy() and @seconds_left <= warning_seconds,
+    is_warned: @is_mid_panel() and @seconds_left <= warning_seconds,
   }
 }
 
 pub fn Loom.is_in_last_second(self) -> Bool {
-  (@is_busy() or @current_match is not none) and @seconds_left == 1
+  (@is_mid_panel() or @current_match is not none) and @seconds_left == 1
 }
 
 // `seed` decides the deal, if this command starts a panel.
@@ -208,8 +210,8 @@ pub fn Loom.tick(edit self, seed: u64) -> List<Notice> {
     @has_ended_break(old self)
   }
 
-  if not @is_busy() { return @count_down_break(seed) }
-  name = (@latest else panic("a busy loom has a panel")).mover().name
+  if not @is_mid_panel() { return @count_down_break(seed) }
+  name = (@latest else panic("a panel is under way")).mover().name
   if @seconds_left == 1 {
     return @step_out(name, "{name} ran out of time, and is out of the line until they type join.")
   }
@@ -230,7 +232,7 @@ fn Loom.join(edit self, name: Str) -> List<Notice> {
 
 fn Loom.hint(self) -> Text {
   if @current_match is not none { return "A match is under way." }
-  if @is_busy() { "A panel is under way." } else { "Anyone in line may type start." }
+  if @is_mid_panel() { "A panel is under way." } else { "Anyone in line may type start." }
 }
 
 fn Loom.leave(edit self, name: Str) -> List<Notice> {
@@ -270,22 +272,22 @@ fn Loom.step_out(edit self, name: Str, news: Str) -> List<Notice> {
 
   @line.retain(other => other != name)
   var notices: List<Notice> = [:everyone(news)]
-  if @is_busy() and @latest is some(game) and game.mover().name == name {
+  if @is_mid_panel() and @latest is some(game) and game.mover().name == name {
     notices.append(@next_turn())
   }
 
   notices
 }
 
-fn Loom.standings(self) -> Text {
+fn Loom.describe_line(self) -> Text {
   if @line.is_empty() { return "Nobody is in line." }
   entries = @line.map(name => "{name} {@totals.get(name) else panic("joining adds a total")}")
   "In line, with points so far: {entries.join(", ")}"
 }
 
 fn Loom.who(self) -> Text {
-  current = @current_match else return @standings()
-  "{@standings()}\n{views.match_standings(current)}"
+  current = @current_match else return @describe_line()
+  "{@describe_line()}\n{views.match_standings(current)}"
 }
 
 // ## The panel
@@ -299,7 +301,7 @@ fn Loom.start(edit self, name: Str, dealt: panel.Deal) -> List<Notice> {
   claim if succeeds and @current_match is none { @has_new_panel_for((old @line).first_items(3)) }
   claim if succeeds and @current_match is not none { @is_match_opening(dealt, result) }
 
-  if @is_busy() { fail Refusal { reason: "A panel is already under way." } }
+  if @is_mid_panel() { fail Refusal { reason: "A panel is already under way." } }
   if @current_match is not none { return @cut_break_short(name, dealt) }
   if not @line.has(name) { fail Refusal { reason: "Type join first." } }
   notices = @begin_panel(copy @line.first_items(panel.max_weavers), dealt)
@@ -333,8 +335,8 @@ fn introduce(game: Panel, listeners: [Text]) -> List<Notice> {
 }
 
 fn Loom.move(edit self, news: Str, apply: fn(edit Panel) fails IllegalMove) -> List<Notice> {
-  if not @is_busy() { fail Refusal { reason: "No panel is under way." } }
-  edit game = @latest else panic("a busy loom has a panel")
+  if not @is_mid_panel() { fail Refusal { reason: "No panel is under way." } }
+  edit game = @latest else panic("a panel is under way")
   apply(edit game) catch e { fail Refusal { reason: explain(game, e) } }
   notices: List<Notice> = [:everyone(news)]
   notices + @next_turn()
@@ -422,7 +424,7 @@ fn Loom.next_turn(edit self) -> List<Notice> {
 
   // Only the first weaver goes to the back, so everyone gets a panel in each seat.
   send_to_back(edit @line, game.weavers[0].name)
-  notices + [:everyone("{verdict}\n{@standings()}\nType start for another panel.")]
+  notices + [:everyone("{verdict}\n{@describe_line()}\nType start for another panel.")]
 }
 
 fn send_to_back(edit line: List<Text>, name: Str) {
@@ -490,8 +492,8 @@ fn Loom.view_for(self, name: Str) -> Text {
 }
 
 fn Loom.preview(self, name: Str, card: Str) -> Text {
-  if not @is_busy() { fail Refusal { reason: "No panel is under way." } }
-  game = @latest else panic("a busy loom has a panel")
+  if not @is_mid_panel() { fail Refusal { reason: "No panel is under way." } }
+  game = @latest else panic("a panel is under way")
   if not (game.market.has(card) or game.weavers.any(weaver => weaver.hand.has(card))) {
     fail Refusal { reason: "That card isn't in play." }
   }
@@ -515,7 +517,7 @@ fn Loom.start_match(edit self, name: Str, rounds: Rounds, dealt: panel.Deal) -> 
   }
 
   if @current_match is not none { fail Refusal { reason: "A match is already under way." } }
-  if @is_busy() { fail Refusal { reason: "A panel is already under way." } }
+  if @is_mid_panel() { fail Refusal { reason: "A panel is already under way." } }
   if not @line.has(name) { fail Refusal { reason: "Type join first." } }
   if @line.size < 2 { fail Refusal { reason: "A match needs two weavers." } }
   if rounds > 1 and @line.size > panel.max_weavers {
@@ -611,5 +613,5 @@ fn Loom.end_match(edit self, outcome: Str) -> Text {
     send_to_back(edit @line, name)
   }
 
-  "{outcome}\n{@standings()}\nType start for a panel, or match for a match."
+  "{outcome}\n{@describe_line()}\nType start for a panel, or match for a match."
 }

@@ -33,15 +33,15 @@ test "my points are kept while I'm out of the line, and go with my connection" {
   var loom = lined_up(names[..1])
   _ = loom.start("ann", panel.Deal { threading: :straight, market: twill, motifs: [:stairs] })
   _ = loom.undergo(each(:good_move, :typed(0, :leave), :silence(120)), 0)
-  while loom.is_busy() { _ = loom.play_first_card() }
+  while loom.is_mid_panel() { _ = loom.play_first_card() }
   points = score.for_seat(loom.latest else panic("no panel"), 0).points
   expect points != 0
 
   for command in [Command.leave, :join] { _ = loom.answer("ann", command, 0) }
-  expect loom.standings() == "In line, with points so far: ann {points}"
+  expect loom.describe_line() == "In line, with points so far: ann {points}"
   _ = loom.disconnect("ann")
   _ = loom.join("ann")
-  expect loom.standings() == "In line, with points so far: ann 0"
+  expect loom.describe_line() == "In line, with points so far: ann 0"
 }
 
 test "the loom moves for a weaver who has left, until they join again" {
@@ -59,7 +59,7 @@ test "a panel is finished whenever all of its weavers go" {
   _ = loom.run("ann", :start, 7)
   for _ in 0..each(0..12) { _ = loom.play_first_card() }
   for name in weavers { _ = loom.disconnect(name) }
-  expect not loom.is_busy() and loom.totals.is_empty()
+  expect not loom.is_mid_panel() and loom.totals.is_empty()
 }
 
 test "nothing but a move restarts the clock" {
@@ -79,7 +79,7 @@ test "nothing but a move restarts the clock" {
 test "a weaver who keeps joining again holds the loom for two minutes a turn" {
   var loom = lined_up(names[..2]), seconds = 0
   _ = loom.run("ann", :start, 7)
-  while loom.is_busy() and seconds < 10_000 {
+  while loom.is_mid_panel() and seconds < 10_000 {
     _ = loom.tick(7)
     seconds += 1
     for name in names[..2] { _ = loom.answer(name, :join, 7) }
@@ -189,7 +189,7 @@ fn announced(notices: [Notice]) -> List<Text> {
 // Returns the verdict's last line, and those that follow it.
 fn Loom.finish_panel(edit self) -> List<Text> {
   var lines = List<Text>()
-  while @is_busy() { lines = announced(@play_first_card()) }
+  while @is_mid_panel() { lines = announced(@play_first_card()) }
   lines[(lines.find_where(line => line.ends_with(" the panel.")) else panic("no verdict"))..]
 }
 
@@ -328,16 +328,16 @@ test "a weaver who disconnects keeps their seat and their name, and can win" {
   _ = loom.start_match("ann", 1, panel.deal(3))  // With the later deals, this puts cy ahead.
   _ = loom.disconnect("cy")
   for number in [2, 3] {
-    expect loom.is_weaving("cy")
+    expect loom.keeps_seat_for("cy")
     expect loom.finish_panel()[1].contains(" cy ")
-    expect loom.is_weaving("cy")
+    expect loom.keeps_seat_for("cy")
     opening = loom.start("ann", panel.deal(u64(number)))
     expect not addressees(opening).has("cy")
     expect announced(opening)[2].ends_with(" for cy.") == (number == 3)
   }
 
   expect loom.finish_panel()[2] == "cy wins the match."
-  expect not loom.is_weaving("cy")
+  expect not loom.keeps_seat_for("cy")
   _ = loom.join("cy")
   expect loom.who().ends_with(", cy 0")
 }
@@ -381,7 +381,7 @@ test "the only weaver in line as a break runs out wins by default, even from beh
   expect loom.undergo(:silence(29), 7).is_empty()
   expect announced(loom.tick(7))
     == ["bob wins the match by default.", "In line, with points so far: cy 0, bob -8", closing_hint]
-  expect not loom.is_weaving("ann")
+  expect not loom.keeps_seat_for("ann")
   expect announced(loom.start("cy", panel.deal(0)))[0] == "A new panel for cy, bob."
 }
 
@@ -439,7 +439,7 @@ fn Loom.undergo(edit self, event: Event, seed: u64) -> List<Notice> {
       is_drafting = @latest is some(game) and game.phase() is :drafting
       @answer(name, if is_drafting { :draft(card) } else { :weave(card) }, seed)
     }
-    :good_move => if @is_busy() { @play_first_card() } else { [] }
+    :good_move => if @is_mid_panel() { @play_first_card() } else { [] }
     :whole_panel => List.filled_by(12, _ => @undergo(:good_move, seed)).flat_map(notices => notices)
     :hang_up(player) => @disconnect(players[player])
     :silence(seconds) => List.filled_by(seconds, _ => @tick(seed)).flat_map(notices => notices)
@@ -496,10 +496,10 @@ fn told_to_others(
     }
 
     for step in steps {
-      if loom.is_busy() { notices.append(loom.undergo(step, seed)) }
+      if loom.is_mid_panel() { notices.append(loom.undergo(step, seed)) }
     }
 
-    if not loom.is_busy() { break }
+    if not loom.is_mid_panel() { break }
   }
 
   expect notices.pop() is some(:everyone(verdict)) and verdict.contains("The panel is cut")
@@ -546,7 +546,7 @@ test "whatever happens, a refusal changes nothing and the loom comes free in tim
   // Three weavers run out of time, and a match may have a break partway and another at the end.
   breaks = if loom.current_match is none { 0 } else { 2 }
   for _ in 0..3 * 120 + breaks * 30 { _ = loom.tick(7) }
-  expect not loom.is_busy() and loom.current_match is none
+  expect not loom.is_mid_panel() and loom.current_match is none
 }
 
 test "whatever happens, the standings are the sums of the verdicts' scores" (
@@ -708,9 +708,9 @@ test "the line and the turns agree with a plain model" (steps: List<Step>, seed:
     }
 
     _ = loom.undergo(event, seed)
-    expect loom.line == model.line and loom.is_busy() == not model.turns.is_empty()
+    expect loom.line == model.line and loom.is_mid_panel() == not model.turns.is_empty()
     expect loom.who().contains("Match after") == (model.panels_left > 0)
-    if loom.is_busy() {
+    if loom.is_mid_panel() {
       expect loom.latest is some(game) and game.weavers.map(weaver => weaver.name) == model.seats
       expect loom.view_for("di").contains("It's {model.mover()}'s turn")
     }

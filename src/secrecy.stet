@@ -145,7 +145,7 @@ pub fn tick_seed_only_deals(loom: Loom, seed: u64) -> ProofOnly<Bool> {
 
   var ticked = copy loom, started = copy loom
   said = ticked.tick(seed)
-  is_due = loom.current_match is not none and not loom.is_busy() and loom.seconds_left == 1
+  is_due = loom.current_match is not none and not loom.is_mid_panel() and loom.seconds_left == 1
   expected = if is_due { started.end_break(panel.deal(seed)) } else { started.tick(0) }
   proof_only(identical(ticked, started) and said == expected)
 }

@@ -75,7 +75,7 @@ fn take_weavers_line(edit connection: listener.Connection, guest: Guest) -> List
   newline_at = try arrived.find('\n')
   size = if arrived[..newline_at].ends_with("\r") { newline_at - 1 } else { newline_at }
   if size > max_line_size { return none }
-  if not shared_state.read(SharedHall, state => state.is_weaving(guest.name)) { return none }
+  if not shared_state.read(SharedHall, state => state.keeps_seat_for(guest.name)) { return none }
 
   line = copy arrived[..size]
   connection.skip(newline_at + 1)
