@@ -267,13 +267,13 @@ fn Loom.step_out(edit self, name: Str, news: Str) -> List<Notice> {
   claim if old @is_mover(name) {
     @moves_left() < old @moves_left()
   } else {
-    @latest == old @latest and @seconds_left == old @seconds_left
+    identical(self, Loom { ..old self, line: @line })
   }
 
   @line.retain(other => other != name)
   var notices: List<Notice> = [:everyone(news)]
   if @is_mid_panel() and @latest is some(game) and game.mover().name == name {
-    notices.append(@next_turn())
+    notices.append(@play_on())
   }
 
   notices
@@ -320,7 +320,7 @@ fn Loom.begin_panel(edit self, names: [Text], dealt: panel.Deal) -> List<Notice>
   prove game.weavers.map(weaver => weaver.name) == names
   notices = introduce(game, still_connected(names, @totals))
   @latest = game
-  notices + @next_turn()
+  notices + @play_on()
 }
 
 // A match keeps the seat of a weaver who has disconnected, and they mustn't be sent anything.
@@ -334,12 +334,16 @@ fn introduce(game: Panel, listeners: [Text]) -> List<Notice> {
   notices + listeners.map(name => tell_motif(game, name))
 }
 
-fn Loom.move(edit self, news: Str, apply: fn(edit Panel) fails IllegalMove) -> List<Notice> {
+fn Loom.panel_under_way(self) -> edit Panel fails Refusal {
   if not @is_mid_panel() { fail Refusal { reason: "No panel is under way." } }
-  edit game = @latest else panic("a panel is under way")
+  @latest else panic("a panel is under way")
+}
+
+fn Loom.move(edit self, news: Str, apply: fn(edit Panel) fails IllegalMove) -> List<Notice> {
+  edit game = @panel_under_way()
   apply(edit game) catch e { fail Refusal { reason: explain(game, e) } }
   notices: List<Notice> = [:everyone(news)]
-  notices + @next_turn()
+  notices + @play_on()
 }
 
 fn explain(game: Panel, illegal: IllegalMove) -> Text {
@@ -388,7 +392,8 @@ fn play_for_absent(edit game: Panel, line: [Text]) -> List<Notice> {
   notices
 }
 
-fn Loom.next_turn(edit self) -> List<Notice> {
+// Carries the panel on to the next turn of a weaver who is in line, or else to its close.
+fn Loom.play_on(edit self) -> List<Notice> {
   claim every name: Text { @line.has(name) == (old @line).has(name) }
   claim @continues(old self) and @waits_only_for_line()
   claim @seconds_left == if @is_in_break() { 30 } else { 120 }
@@ -409,22 +414,25 @@ fn Loom.next_turn(edit self) -> List<Notice> {
 
   claim old @latest is some(before)
     and @latest is some(after)
-    and is_next_turn(before, old @line, after, result)
+    and has_played_on(before, old @line, after, result)
 
   @seconds_left = turn_seconds
   edit game = @latest else panic("only a panel has turns")
   notices = play_for_absent(edit game, @line)
   if game.phase() is not :finished { return notices + announce_turn(game) }
+  notices + [:everyone(@close_panel())]
+}
 
+// Scores the finished panel, and moves the match or the line on. Returns what everyone is told.
+fn Loom.close_panel(edit self) -> Text {
+  game = @latest else panic("a panel has just been finished")
   add_points(edit @totals, game)
   verdict = views.verdict(game)
-  if @current_match is not none {
-    return notices + [:everyone("{verdict}\n{@close_match_panel()}")]
-  }
+  if @current_match is not none { return "{verdict}\n{@close_match_panel()}" }
 
   // Only the first weaver goes to the back, so everyone gets a panel in each seat.
   send_to_back(edit @line, game.weavers[0].name)
-  notices + [:everyone("{verdict}\n{@describe_line()}\nType start for another panel.")]
+  "{verdict}\n{@describe_line()}\nType start for another panel."
 }
 
 fn send_to_back(edit line: List<Text>, name: Str) {
@@ -492,8 +500,7 @@ fn Loom.view_for(self, name: Str) -> Text {
 }
 
 fn Loom.preview(self, name: Str, card: Str) -> Text {
-  if not @is_mid_panel() { fail Refusal { reason: "No panel is under way." } }
-  game = @latest else panic("a panel is under way")
+  game = @panel_under_way()
   if not (game.market.has(card) or game.weavers.any(weaver => weaver.hand.has(card))) {
     fail Refusal { reason: "That card isn't in play." }
   }

@@ -213,17 +213,17 @@ pub fn move_keeps_secret(edit twins: Twins, typed: Typed) -> ProofOnly<Bool> {
     a_said.size > 0 and b_said.size > 0 and a_said[0] == b_said[0]
   }
 
-  // Each twin makes the move, and then says what `next_turn_keeps_secret` is about.
+  // Each twin makes the move, and then says what `playing_on_keeps_secret` is about.
   prove if is_legal {
     moved(before.a, typed) is some(mid)
       and twins.a.latest is some(after)
-      and is_next_turn(mid, before.a.line, after, a_said[1..])
+      and has_played_on(mid, before.a.line, after, a_said[1..])
   }
 
   prove if is_legal {
     moved(before.b, typed) is some(mid)
       and twins.b.latest is some(after)
-      and is_next_turn(mid, before.b.line, after, b_said[1..])
+      and has_played_on(mid, before.b.line, after, b_said[1..])
   }
 
   prove twins.a.moves_left() == twins.b.moves_left()
@@ -319,7 +319,7 @@ proof fn absent_play_ignores_motifs(a: Panel, b: Panel, line: [Text]) {
 // Being optional lets a proof name this call without showing that it returns.
 fn announcement(game: Panel) -> List<Notice>? { announce_turn(game) }
 
-spec fn is_next_turn(before: Panel, line: [Text], after: Panel, said: [Notice]) -> Bool {
+spec fn has_played_on(before: Panel, line: [Text], after: Panel, said: [Notice]) -> Bool {
   opaque
   after.continues(before)
     and absent_play(before, line) is some((game, moves))
@@ -327,7 +327,7 @@ spec fn is_next_turn(before: Panel, line: [Text], after: Panel, said: [Notice]) 
     and if game.moves_made() < 12 { announcement(game) is some(news) and said == moves + news }
 }
 
-proof fn next_turn_keeps_secret(
+proof fn playing_on_keeps_secret(
   a: Panel,
   a_next: Panel,
   a_said: [Notice],
@@ -337,12 +337,12 @@ proof fn next_turn_keeps_secret(
   line: [Text],
   owner: Str,
 ) {
-  require is_next_turn(a, line, a_next, a_said),
-    is_next_turn(b, line, b_next, b_said),
+  require has_played_on(a, line, a_next, a_said),
+    has_played_on(b, line, b_next, b_said),
     are_twin_panels(a, b, owner)
 
-  about is_next_turn(a, line, a_next, a_said),
-    is_next_turn(b, line, b_next, b_said),
+  about has_played_on(a, line, a_next, a_said),
+    has_played_on(b, line, b_next, b_said),
     are_twin_panels(a_next, b_next, owner)
   claim are_twin_panels(a_next, b_next, owner) and a_next.moves_made() == b_next.moves_made()
   claim a_next.moves_made() == 12 or sound_alike(a_said, b_said, owner)
@@ -358,7 +358,7 @@ spec fn is_opening(names: [Text], dealt: panel.Deal, loom: Loom, said: [Notice])
     and introduction(game, still_connected(names, loom.totals)) is some(intro)
     and intro.is_prefix_of(said)
     and loom.latest is some(after)
-    and is_next_turn(game, loom.line, after, said[intro.size..])
+    and has_played_on(game, loom.line, after, said[intro.size..])
 }
 
 spec fn Loom.is_match_opening(self, dealt: panel.Deal, said: [Notice]) -> Bool {
