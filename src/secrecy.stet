@@ -15,11 +15,7 @@ spec fn Twins.are_mid_panel(self) -> Bool {
     and @a.seconds_left == @b.seconds_left
     and @a.latest is some(a)
     and @b.latest is some(b)
-    and are_twin_panels(a, b, @owner)
-}
-
-spec fn are_twin_panels(a: Panel, b: Panel, owner: Str) -> Bool {
-  a.differs_only_in_motif(b, owner)
+    and a.differs_only_in_motif(b, @owner)
 }
 
 // The notices are the same, apart from the text of those that only `owner` is sent.
@@ -197,6 +193,7 @@ pub fn move_keeps_secret(edit twins: Twins, typed: Typed) -> ProofOnly<Bool> {
   proved require twins.are_mid_panel() and typed.command is :draft(_) | :weave(_)
   claim result
 
+  // This is `twins.hear` written out, since the steps below have to name what each twin said.
   spec before = twins
   proof moves_agree(twins, typed)
   a_said = reply_to(edit twins.a, typed)
@@ -249,9 +246,7 @@ pub fn match_keeps_secret(edit twins: Twins, typed: Typed) -> ProofOnly<Bool> {
   proved require twins.are_mid_panel() and typed.command is :start_match(_)
   claim result
 
-  a_said = reply_to(edit twins.a, typed)
-  b_said = reply_to(edit twins.b, typed)
-  proof_only(twins.kept_secret(a_said, b_said))
+  twins.hear(typed)
 }
 
 pub fn any_other_keeps_secret(edit twins: Twins, typed: Typed) -> ProofOnly<Bool> {
@@ -279,7 +274,7 @@ fn moved(loom: Loom, typed: Typed) -> Panel? {
 proof fn moves_agree(twins: Twins, typed: Typed) {
   require twins.are_mid_panel()
   claim if moved(twins.a, typed) is some(a) and moved(twins.b, typed) is some(b) {
-    are_twin_panels(a, b, twins.owner)
+    a.differs_only_in_motif(b, twins.owner)
   }
 }
 
@@ -339,15 +334,16 @@ proof fn playing_on_keeps_secret(
 ) {
   require has_played_on(a, line, a_next, a_said),
     has_played_on(b, line, b_next, b_said),
-    are_twin_panels(a, b, owner)
+    a.differs_only_in_motif(b, owner)
 
   about has_played_on(a, line, a_next, a_said),
     has_played_on(b, line, b_next, b_said),
-    are_twin_panels(a_next, b_next, owner)
-  claim are_twin_panels(a_next, b_next, owner) and a_next.moves_made() == b_next.moves_made()
+    a_next.differs_only_in_motif(b_next, owner)
+  claim a_next.differs_only_in_motif(b_next, owner) and a_next.moves_made() == b_next.moves_made()
   claim a_next.moves_made() == 12 or sound_alike(a_said, b_said, owner)
 }
 
+// These two are optional for the same reason as `announcement`.
 fn fresh_panel(names: [Text], dealt: panel.Deal) -> Panel? { Panel(names, dealt) }
 
 fn introduction(game: Panel, listeners: [Text]) -> List<Notice>? { introduce(game, listeners) }
@@ -385,7 +381,7 @@ proof fn opening_keeps_secret(
   require is_opening(names, deals.b, twins.b, b_said[skip..])
   claim twins.a.latest is some(a)
     and twins.b.latest is some(b)
-    and are_twin_panels(a, b, twins.owner)
+    and a.differs_only_in_motif(b, twins.owner)
   claim sound_alike(a_said, b_said, twins.owner)
 
   if fresh_panel(names, deals.a) is some(a) and fresh_panel(names, deals.b) is some(b) {
@@ -395,7 +391,7 @@ proof fn opening_keeps_secret(
 }
 
 proof fn introduction_keeps_secret(a: Panel, b: Panel, listeners: [Text], owner: Str) {
-  require are_twin_panels(a, b, owner)
+  require a.differs_only_in_motif(b, owner)
   claim if introduction(a, listeners) is some(a_said)
       and introduction(b, listeners) is some(b_said) {
     sound_alike(a_said, b_said, owner)
