@@ -93,11 +93,7 @@ test "a shutdown says goodbye, and doesn't wait for an idle client" {
 
 // Starts a panel for ann and bob, and returns what ann is told.
 fn start_panel() -> Text {
-  for name in ["ann", "bob"] {
-    enter(name)
-    _ = send(name, "join")
-  }
-
+  line_up(["ann", "bob"])
   send("ann", "START")
 }
 
@@ -390,11 +386,7 @@ test "each panel is dealt afresh" {
 test "each of three weavers is told only their own motif, which is the one that's scored" {
   with_server(() => {
     players: List<Text> = ["ann", "bob", "cy", "di"]
-    for name in players {
-      enter(name)
-      _ = send(name, "join")
-    }
-
+    line_up(players)
     opening = send("di", "start")
     wait(4m + 5s)  // The first two run out of time.
     seen = players.map(name => send(name, "look\ntry {cards_on_offer(opening)[8]}\nwho"))
@@ -412,12 +404,7 @@ test "each of three weavers is told only their own motif, which is the one that'
 test "of the players who type start at once, one starts a panel" {
   with_server(() => {
     players: List<Text> = ["ann", "bob", "cy"]
-    for name in players {
-      enter(name)
-      _ = send(name, "join")
-    }
-
-    for name in players { _ = receive(name) }
+    line_up(players)
     replies = simulate(only: [], () => tasks.map(players, name => send(name, "start")))
     expect replies.all(
       reply => reply.count("A new panel") == 1 and reply.count("Your secret motif") == 1
@@ -440,7 +427,7 @@ test "when every weaver hangs up at once, the panel is finished once" {
 
 // ## Matches
 
-fn line_up(players: [Str]) {
+fn line_up(players: [Text]) {
   for name in players {
     enter(name)
     _ = send(name, "join")
@@ -515,7 +502,7 @@ test "a match goes on without a weaver whose connection dropped" {
 test "of the players who type match or start at once, one gets the loom" {
   with_server(() => {
     players: List<Text> = ["ann", "bob", "cy"]
-    line_up(["ann", "bob", "cy"])
+    line_up(players)
     replies = simulate(only: [], () => tasks.map(players, name => {
       send(name, if name == "cy" { "start" } else { "match" })
     }))
@@ -621,17 +608,28 @@ fn wait_until(start: Int, elapsed: Int) {
   wait(Duration.from_ms(start + elapsed - checkpoint().at))
 }
 
-// Expects `line` to be the next thing that arrives, in the second from `due` ms after `start`.
-fn expect_on_time(name: Str, line: Str, start: Int, due: Int) {
-  expect write_bytes(name, "", 2m).bytes().starts_with(line)
-  expect due <= checkpoint().at - start <= due + 1_000
+// Returns when the reply to the latest write arrived. A write returns only after 100 ms of silence.
+fn last_arrival() -> Int { checkpoint().at - 100 }
+
+// Expects the next text that arrives to begin with `opening`, and returns it. It may never come
+// before `due`, and it may be over a second late only after a stall.
+fn expect_on_time(name: Str, opening: Str, due: Int, stall: Stall? = none) -> Text {
+  if stall is some(Stall { lead, length }) {
+    wait_until(due, -lead)
+    scenarios.main_host().pause(Duration.from_ms(length))
+  }
+
+  text = write_bytes(name, "", 2m).bytes().utf8_lossy()
+  expect text.starts_with(opening) and last_arrival() >= due
+  if stall is none { expect last_arrival() <= due + 1_000 }
+  text
 }
 
 test "talk in a panel takes no card, and doesn't restart the clock" {
   with_server(() => {
     enter("cy")
     card = cards_on_offer(start_panel())[0]
-    start = checkpoint().at
+    start = last_arrival()
     for name in ["bob", "cy"] { _ = receive(name) }
     board = send("cy", "look")
 
@@ -643,8 +641,8 @@ test "talk in a panel takes no card, and doesn't restart the clock" {
     expect receive("bob") == heard
     expect send("cy", "look") == board
 
-    expect_on_time("ann", "You have 20 seconds left.\n", start, 100_000)
-    expect_on_time("ann", "ann ran out of time", start, 120_000)
+    _ = expect_on_time("ann", "You have 20 seconds left.\n", start + 100_000)
+    _ = expect_on_time("ann", "ann ran out of time", start + 120_000)
   })
 }
 
@@ -653,10 +651,10 @@ fn reach_break() -> Int {
   line_up(["ann", "bob"])
   _ = send("ann", "match\nleave")
   expect send("bob", "leave").contains("The next panel begins in 30 seconds")
-  start = checkpoint().at
+  verdict = last_arrival()
   _ = send("ann", "join")
   _ = receive("bob")
-  start
+  verdict
 }
 
 test "talk in a break neither ends it nor lengthens it" {
@@ -667,7 +665,7 @@ test "talk in a break neither ends it nor lengthens it" {
     wait_until(start, 10_000)
     expect send("bob", "say start") == "bob says: start\n"
     expect receive("ann") == "bob says: start\n"
-    expect_on_time("ann", "Panel 2 of 2.\n", start, 30_000)
+    _ = expect_on_time("ann", "Panel 2 of 2.\n", start + 30_000)
   })
 }
 
@@ -719,11 +717,11 @@ test "a weaver who is back just in time is in line at once, though 490 others fl
     expect checkpoint().at - start < 27_500
 
     var seen = ""
-    while not seen.contains("\nPanel 2 of 2.\n") and checkpoint().at - start < 31_000 {
+    while not seen.contains("\nPanel 2 of 2.\n") and last_arrival() - start < 31_000 {
       seen.add(receive("bob"))
     }
 
-    expect 30_000 <= checkpoint().at - start <= 31_000
+    expect 30_000 <= last_arrival() - start <= 31_000
   })
 }
 
@@ -751,13 +749,13 @@ test "a weaver who is back in a panel keeps their cards, though 490 others flood
 test "a server that wakes late for each second doesn't lengthen a turn" {
   with_server(() => {
     _ = start_panel()
-    start = checkpoint().at
+    start = last_arrival()
     simulate(only: [], () => {
       sim.set_max_delay(200ms)
       wait(95s)
     })
 
-    expect_on_time("ann", "You have 20 seconds left.\n", start, 100_000)
+    _ = expect_on_time("ann", "You have 20 seconds left.\n", start + 100_000)
   })
 }
 
@@ -765,10 +763,9 @@ test "a server that wakes late for each second doesn't lengthen a turn" {
 
 // Sends these lines, waits for `text`, and returns the time when it arrived.
 fn time_of(name: Str, lines: Str, text: Str) -> Int {
-  expect write_bytes_until(name, lines, 3m, reply => reply.bytes().contains(text))
-    .bytes()
-    .contains(text)
-  checkpoint().at - 100
+  reply = write_bytes_until(name, lines, 3m, so_far => so_far.bytes().contains(text))
+  expect reply.bytes().contains(text)
+  last_arrival()
 }
 
 // Waits until it's that many milliseconds past a whole second, counted from `start`.
@@ -822,20 +819,6 @@ type Milliseconds = Int where 0 <= it <= 3_000
 // The server stands still for `length`, beginning `lead` before something is due.
 data Stall { lead: Milliseconds, length: Milliseconds }
 
-// Returns when bob gets `text`, which he was told to expect at `due`. It may never be early, and
-// it may be over a second late only after a stall.
-fn expect_at(due: Int, text: Str, stall: Stall?) -> Int {
-  if stall is some(Stall { lead, length }) {
-    wait_until(due, -lead)
-    scenarios.main_host().pause(Duration.from_ms(length))
-  }
-
-  arrived = time_of("bob", "", text)
-  expect arrived >= due
-  if stall is none { expect arrived <= due + 1_000 }
-  arrived
-}
-
 type Handover = move | leave | hang_up | timeout | end_of_break | start_in_break
 
 // Makes it bob's turn in a match's panel, and returns when he was told.
@@ -856,7 +839,9 @@ fn hand_to_bob(handover: Handover, phase: Phase, stall: Stall?) -> Int {
       verdict = time_of("ann", "leave\njoin\n", "The next panel begins in 30 seconds")
       _ = send("bob", "join")
       if handover is :start_in_break { return time_of("bob", "start\n", "It's bob's turn") }
-      expect_at(verdict + 30_000, "It's bob's turn", stall)
+      opening = expect_on_time("bob", "Panel 2 of 2.\n", verdict + 30_000, stall)
+      expect opening.contains("It's bob's turn")
+      last_arrival()
     }
   }
 }
@@ -868,9 +853,11 @@ test "however and whenever a turn or a break begins, it lasts as long as players
   handover = each(Handover.all)
   with_server(() => {
     begun = hand_to_bob(handover, phase, stall)
-    warned = expect_at(begun + 100_000, "You have 20 seconds left.", stall)
-    ended = expect_at(warned + 20_000, "bob ran out of time", stall)
-    if stall is none { expect ended <= begun + 121_000 }
+    _ = receive("bob")
+    _ = expect_on_time("bob", "You have 20 seconds left.\n", begun + 100_000, stall)
+    warned = last_arrival()
+    _ = expect_on_time("bob", "bob ran out of time", warned + 20_000, stall)
+    if stall is none { expect last_arrival() <= begun + 121_000 }
   })
 }
 
@@ -881,7 +868,7 @@ test "a join that's typed in time counts, even if the server stalls past the end
   stall: Stall,
 ) {
   with_server(() => {
-    start = reach_break() - 100
+    start = reach_break()
     wait_until(start, 29_900 - stall.lead)
     scenarios.main_host().pause(Duration.from_ms(stall.length))
     _ = time_of("bob", "say hi\n".repeat(chatter) + "join\n", "Panel 2 of 2.")
