@@ -2,21 +2,16 @@
 import sim
 import tasks
 import server/scenarios { checkpoint, close, send_sigterm, wait, write_bytes, write_bytes_until }
+import ./scenes/helpers {
+  Chatter, Stall, cards_on_offer, enter, expect_on_time, last_arrival, line_up, reach_break,
+  receive, run_solo_panel, send, skip_panel, start_panel, time_of, wait_until,
+}
 
 with scenarios
 
-fn with_server(scenario: fn()) {
+pub fn with_server(scenario: fn()) {
   scenarios.run(main, settings: ["--listen", "127.0.0.1:8090"], scenario)
 }
-
-// Sends a line on the named connection, which stays open, and returns what arrives.
-fn send(connection: Str, line: Str) -> Text {
-  write_bytes(connection, "{line}\n", 1s).bytes().utf8_lossy()
-}
-
-fn receive(connection: Str) -> Text { write_bytes(connection, "", 1s).bytes().utf8_lossy() }
-
-fn enter(name: Str) { expect send(name, name).contains("Welcome, {name}.") }
 
 test "without a good address to listen on, the program names --listen and exits with 2" {
   arguments = each("", "--listen nonsense")
@@ -89,17 +84,6 @@ test "a shutdown says goodbye, and doesn't wait for an idle client" {
     expect checkpoint().at - since.at < 1000
     expect receive("ann") == "The hall is closing. Goodbye.\n"
   })
-}
-
-// Starts a panel for ann and bob, and returns what ann is told.
-fn start_panel() -> Text {
-  line_up(["ann", "bob"])
-  send("ann", "START")
-}
-
-fn cards_on_offer(board: Str) -> List<Text> {
-  listing = board.cut_text("Cards to take:\n").1 else panic("no cards are on offer")
-  listing.lines()[..9].map(line => "{line[..7].trim()}")
 }
 
 test "two players weave a panel while a third watches" {
@@ -270,12 +254,6 @@ test "a line that's unfinished after five minutes closes the connection" {
   })
 }
 
-// Returns all that the player is told, as they start a panel and leave the loom to weave it.
-fn run_solo_panel(name: Str) -> Text {
-  wait(300ms)  // This keeps them under the limit on commands.
-  send(name, "join\nstart\nleave")
-}
-
 test "a client that stops reading holds nobody up, and is cut off" {
   with_server(() => {
     for name in ["ann", "bob"] { enter(name) }
@@ -426,21 +404,6 @@ test "when every weaver hangs up at once, the panel is finished once" {
 }
 
 // ## Matches
-
-fn line_up(players: [Text]) {
-  for name in players {
-    enter(name)
-    _ = send(name, "join")
-  }
-
-  for name in players { _ = receive(name) }
-}
-
-// Leaves the loom to finish the panel, and then puts these weavers back in line.
-fn skip_panel(weavers: [Str]) {
-  for name in weavers { _ = send(name, "leave") }
-  for name in weavers { _ = send(name, "join") }
-}
 
 test "match is explained, and refused with a reason" {
   with_server(() => {
@@ -603,28 +566,6 @@ test "talk may fill a typed line, and no more, and goes out in lines of 80" {
   })
 }
 
-// Waits until that many milliseconds have passed since `start`.
-fn wait_until(start: Int, elapsed: Int) {
-  wait(Duration.from_ms(start + elapsed - checkpoint().at))
-}
-
-// Returns when the reply to the latest write arrived. A write returns only after 100 ms of silence.
-fn last_arrival() -> Int { checkpoint().at - 100 }
-
-// Expects the next text that arrives to begin with `opening`, and returns it. It may never come
-// before `due`, and it may be over a second late only after a stall.
-fn expect_on_time(name: Str, opening: Str, due: Int, stall: Stall? = none) -> Text {
-  if stall is some(Stall { lead, length }) {
-    wait_until(due, -lead)
-    scenarios.main_host().pause(Duration.from_ms(length))
-  }
-
-  text = write_bytes(name, "", 2m).bytes().utf8_lossy()
-  expect text.starts_with(opening) and last_arrival() >= due
-  if stall is none { expect last_arrival() <= due + 1_000 }
-  text
-}
-
 test "talk in a panel takes no card, and doesn't restart the clock" {
   with_server(() => {
     enter("cy")
@@ -644,17 +585,6 @@ test "talk in a panel takes no card, and doesn't restart the clock" {
     _ = expect_on_time("ann", "You have 20 seconds left.\n", start + 100_000)
     _ = expect_on_time("ann", "ann ran out of time", start + 120_000)
   })
-}
-
-// Begins a match, and ends its first panel with only ann in line. Returns the verdict's time.
-fn reach_break() -> Int {
-  line_up(["ann", "bob"])
-  _ = send("ann", "match\nleave")
-  expect send("bob", "leave").contains("The next panel begins in 30 seconds")
-  verdict = last_arrival()
-  _ = send("ann", "join")
-  _ = receive("bob")
-  verdict
 }
 
 test "talk in a break neither ends it nor lengthens it" {
@@ -761,13 +691,6 @@ test "a server that wakes late for each second doesn't lengthen a turn" {
 
 // ## Whole turns and breaks
 
-// Sends these lines, waits for `text`, and returns the time when it arrived.
-fn time_of(name: Str, lines: Str, text: Str) -> Int {
-  reply = write_bytes_until(name, lines, 3m, so_far => so_far.bytes().contains(text))
-  expect reply.bytes().contains(text)
-  last_arrival()
-}
-
 // Waits until it's that many milliseconds past a whole second, counted from `start`.
 fn wait_for_phase(start: Int, phase: Int) {
   wait(Duration.from_ms((start + phase - checkpoint().at).floor_mod(1_000)))
@@ -814,10 +737,6 @@ test "a warning that a stall makes late still leaves 20 seconds" {
 }
 
 type Phase = Int where 0 <= it < 1_000
-type Milliseconds = Int where 0 <= it <= 3_000
-
-// The server stands still for `length`, beginning `lead` before something is due.
-data Stall { lead: Milliseconds, length: Milliseconds }
 
 type Handover = move | leave | hang_up | timeout | end_of_break | start_in_break
 
@@ -860,8 +779,6 @@ test "however and whenever a turn or a break begins, it lasts as long as players
     if stall is none { expect last_arrival() <= begun + 121_000 }
   })
 }
-
-type Chatter = Int where 0 <= it < 30
 
 test "a join that's typed in time counts, even if the server stalls past the end of the break" (
   chatter: Chatter,
