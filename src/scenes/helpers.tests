@@ -43,12 +43,6 @@ pub fn run_solo_panel(name: Str) -> Text {
   send(name, "join\nstart\nleave")
 }
 
-// Leaves the loom to finish the panel, and then puts these weavers back in line.
-pub fn skip_panel(weavers: [Str]) {
-  for name in weavers { _ = send(name, "leave") }
-  for name in weavers { _ = send(name, "join") }
-}
-
 // Begins a match, and ends its first panel with only ann in line. Returns the verdict's time.
 pub fn reach_break() -> Int {
   line_up(["ann", "bob"])
