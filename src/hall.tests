@@ -9,17 +9,29 @@ fn Hall.hear(edit self, edit tx: Tx, name: Str, line: Str) {
   @respond(edit tx, name, message, seed)
 }
 
-// A second passes on both clocks.
-fn Hall.tick(edit self, edit tx: Tx, seed_for_deal: u64) {
-  @count_down(edit tx, @stage_number(), seed_for_deal)
-  @begin_second(edit tx)
+// Time passes on both clocks.
+fn Hall.pass_seconds(edit self, edit tx: Tx, count: Int) {
+  for _ in 0..count {
+    @count_down(edit tx, @stage_number(), seed)
+    @begin_second(edit tx)
+  }
+}
+
+// ann, bob and cy are in line.
+fn hall_with_line(edit tx: Tx) -> Hall {
+  var hall = Hall {}
+  for name in names {
+    expect hall.enter(edit tx, name)
+    hall.hear(edit tx, name, "join")
+  }
+
+  hall
 }
 
 // The three weavers have started a panel, and di is watching.
 fn hall_with_panel(edit tx: Tx) -> Hall {
-  var hall = Hall {}
-  for name in names + ["di"] { expect hall.enter(edit tx, name) }
-  for name in names { hall.hear(edit tx, name, "join") }
+  var hall = hall_with_line(edit tx)
+  expect hall.enter(edit tx, "di")
   hall.hear(edit tx, "ann", "start")
   hall
 }
@@ -30,26 +42,21 @@ test "each weaver's name stays taken until the panel is finished" {
   hall.exit(edit tx, absent)
   for _ in 0..2 * 120 {
     expect not hall.enter(edit tx, absent)
-    hall.tick(edit tx, seed)
+    hall.pass_seconds(edit tx, 1)
   }
 
   expect hall.enter(edit tx, absent)
 }
 
 test "a weaver who has gone is told nothing, and their name is taken until the match ends" {
-  var tx = Tx.for_test(), hall = Hall {}
-  for name in names {
-    expect hall.enter(edit tx, name)
-    hall.hear(edit tx, name, "join")
-  }
-
+  var tx = Tx.for_test(), hall = hall_with_line(edit tx)
   hall.hear(edit tx, "ann", "match")
   hall.exit(edit tx, "cy")
   for _ in 0..3 {
     for name in names[..2] { hall.hear(edit tx, name, "join") }
     for _ in 0..30 {
       expect not hall.enter(edit tx, "cy")
-      hall.tick(edit tx, seed)
+      hall.pass_seconds(edit tx, 1)
     }
 
     for name in names[..2] { hall.hear(edit tx, name, "leave") }
@@ -74,7 +81,7 @@ test "a motif reaches only its own weaver's outbox" {
     for asker in names + ["di"] { hall.hear(edit tx, asker, "look") }
   }
 
-  for _ in 0..2 * 120 { hall.tick(edit tx, seed) }
+  hall.pass_seconds(edit tx, 2 * 120)
   for reader in names + ["di"] {
     text = hall.take_outbox(reader).text
     expect text.contains("bob ran out of time")
@@ -86,10 +93,10 @@ test "a motif reaches only its own weaver's outbox" {
 
 type Act = join | leave | start | start_match | move | reconnect | talk
 type CrowdSize = Int where 1 <= it <= 30
-type Rounds = Int where 1 <= it <= 30
+type Repeats = Int where 1 <= it <= 30
 
-// In each round, every pest in the crowd does these things. A second passes after the last.
-data Rush { crowd_size: CrowdSize, acts: [Act; 3], rounds: Rounds }
+// Every pest in the crowd does these things, that many times over, and then a second passes.
+data Rush { crowd_size: CrowdSize, acts: [Act; 3], repeats: Repeats }
 
 const longest_words: Text = "x".repeat(252)
 
@@ -115,13 +122,13 @@ fn Hall.pester(edit self, edit tx: Tx, name: Str, act: Act) {
 }
 
 fn Hall.undergo(edit self, edit tx: Tx, rush: Rush) {
-  for _ in 0..rush.rounds {
+  for _ in 0..rush.repeats {
     for pest in 0..rush.crowd_size {
       for act in rush.acts { @pester(edit tx, pest_name(pest), act) }
     }
   }
 
-  @tick(edit tx, seed)
+  @pass_seconds(edit tx, 1)
 }
 
 test "whatever others do, someone who reads once a second isn't cut off" (rushes: [Rush; 4]) {
@@ -176,7 +183,7 @@ test "when a full hall joins at once, all are in line within four seconds, in or
   expect hall.enter(edit tx, "ann")
   hall.fill(edit tx, "join")
   hall.hear(edit tx, "ann", "join")
-  for _ in 0..4 { hall.tick(edit tx, seed) }
+  hall.pass_seconds(edit tx, 4)
 
   text = hall.take_outbox("ann").text
   for pest in 0..499 {
@@ -216,7 +223,7 @@ test "a join that's waiting goes with its player, and isn't left for the next to
   expect hall.is_holding(name)
   hall.exit(edit tx, name)
   if each(false, true) { expect hall.enter(edit tx, name) }
-  for _ in 0..4 { hall.tick(edit tx, seed) }
+  hall.pass_seconds(edit tx, 4)
 
   text = hall.take_outbox(pest_name(0)).text
   expect text.contains("{pest_name(497)} is number 498") and not text.contains(name)
@@ -226,7 +233,7 @@ test "a full hall's busiest second doesn't cut off a reader" {
   var hall = Hall {}, tx = Tx.for_test()
   expect hall.enter(edit tx, "ann")
   hall.fill(edit tx, "join")
-  for _ in 0..5 { hall.tick(edit tx, seed) }
+  hall.pass_seconds(edit tx, 5)
   _ = hall.take_outbox("ann")
   hall.set_stalled("ann", true)
 
@@ -253,6 +260,9 @@ test "a full hall's busiest second doesn't cut off a reader" {
     and not hall.has_output("ann")
 }
 
+// Uses up this second's share of news.
+fn Hall.make_news(edit self) { @floodgate.count_news(floodgate.news_per_second) }
+
 // A stranger uses up this second's share of talk, and goes.
 fn Hall.make_noise(edit self, edit tx: Tx) {
   expect @enter(edit tx, "noisy")
@@ -272,17 +282,15 @@ test "whoever goes, and whenever, nothing is left waiting for them" (events: Lis
   for event in [opening] + events + [:silence(1)] + List.filled(3, :silence(120)) {
     match event {
       :act(pest, act) => hall.pester(edit tx, pest_name(pest), act)
-      :silence(seconds) => {
-        for _ in 0..seconds { hall.tick(edit tx, seed) }
-      }
-      :busy_second => hall.floodgate.count_news(floodgate.news_per_second)
+      :silence(seconds) => hall.pass_seconds(edit tx, seconds)
+      :busy_second => hall.make_news()
       :noisy_second => hall.make_noise(edit tx)
     }
   }
 
   // A match may also have a break before those timeouts are over, and one after them.
   if ([opening] + events).any(event => event is :act(_, :start_match)) {
-    for _ in 0..2 * 30 { hall.tick(edit tx, seed) }
+    hall.pass_seconds(edit tx, 2 * 30)
   }
 
   for pest in 0..4 {
@@ -349,7 +357,7 @@ test "when a full hall talks at once, a reader hears everyone within 21 seconds,
   for pest in 0..499 { hall.pester(edit tx, pest_name(pest), :talk) }
   for _ in 0..21 {
     heard.add(hall.take_outbox("ann").text)
-    hall.tick(edit tx, seed)
+    hall.pass_seconds(edit tx, 1)
   }
 
   expect heard == List.filled_by(499, pest => as_heard(pest_name(pest), longest_words)).join("")
@@ -361,7 +369,7 @@ test "after a hundred lines in a second, the rest of the talk goes out together"
   hall.fill(edit tx, "say x")
   for count in [100, 399] {
     expect hall.take_outbox("ann").text.count(" says: x\n") == count
-    hall.tick(edit tx, seed)
+    hall.pass_seconds(edit tx, 1)
   }
 }
 
@@ -387,7 +395,7 @@ test "a weaver's move doesn't wait behind their talk, of which 330 lines may wai
   expect hall.take_outbox("ann").text == "Too much of your talk is waiting. Try again later.\n"
   hall.hear(edit tx, "ann", "take {panel.deal(seed).market[0]}")
   expect hall.take_outbox("ann").text.starts_with("ann takes ")
-  hall.tick(edit tx, seed)
+  hall.pass_seconds(edit tx, 1)
   expect hall.take_outbox("ann").text
     == List.filled_by(330, number => "ann says: {number}\n").join("")
 }
@@ -399,7 +407,7 @@ test "talk that waits doesn't reach a newcomer, or outlast its speaker" {
   hall.exit(edit tx, "di")
   expect hall.enter(edit tx, "di")
   for name in ["di", "bob"] { _ = hall.take_outbox(name) }
-  hall.tick(edit tx, seed)
+  hall.pass_seconds(edit tx, 1)
   expect hall.take_outbox("bob").text == "ann says: hi\n"
   expect not hall.has_output("di")
 }
@@ -424,7 +432,7 @@ fn hall_in_break(edit tx: Tx) -> Hall {
 
 test "a weaver's join in a break's last second doesn't wait, whatever they typed before it" {
   var tx = Tx.for_test(), hall = hall_in_break(edit tx)
-  for _ in 0..29 { hall.tick(edit tx, seed) }
+  hall.pass_seconds(edit tx, 29)
   hall.make_noise(edit tx)
   hall.fill(edit tx, "join")
   earlier = each("who", "start", "match", "say brb", "join\nleave", "join\nstart\nleave")
@@ -436,13 +444,13 @@ test "a weaver's join in a break's last second doesn't wait, whatever they typed
   _ = hall.take_outbox("bob")
   hall.hear(edit tx, "bob", "join")
   expect hall.take_outbox("bob").text.starts_with("bob is number ")
-  hall.tick(edit tx, seed)
+  hall.pass_seconds(edit tx, 1)
   expect hall.take_outbox("bob").text.starts_with("Panel 2 of 2.\n")
 }
 
 test "a weaver's join in a panel's last second doesn't wait, however the turn then ends" {
   var tx = Tx.for_test(), hall = hall_with_match(edit tx)
-  for _ in 0..119 { hall.tick(edit tx, seed) }
+  hall.pass_seconds(edit tx, 119)
   hall.fill(edit tx, "join")
   hall.hear(edit tx, "bob", "join")
   expect not hall.is_holding("bob") and hall.loom.is_in_line("bob")
@@ -450,7 +458,7 @@ test "a weaver's join in a panel's last second doesn't wait, however the turn th
   match each(0, 1, 2) {
     0 => hall.hear(edit tx, "ann", "leave")
     1 => hall.exit(edit tx, "ann")
-    else => hall.tick(edit tx, seed)  // She runs out of time.
+    else => hall.pass_seconds(edit tx, 1)  // She runs out of time.
   }
 
   expect hall.take_outbox("bob").text.contains("It's bob's turn")
@@ -458,18 +466,13 @@ test "a weaver's join in a panel's last second doesn't wait, however the turn th
 }
 
 test "a player's waiting command stops holding up their next line once they're seated" {
-  var hall = Hall {}, tx = Tx.for_test()
-  for name in names {
-    expect hall.enter(edit tx, name)
-    hall.hear(edit tx, name, "join")
-  }
-
-  hall.floodgate.count_news(floodgate.news_per_second)
+  var tx = Tx.for_test(), hall = hall_with_line(edit tx)
+  hall.make_news()
   hall.hear(edit tx, "ann", "start")
   hall.fill(edit tx, "join")
   hall.hear(edit tx, "bob", each("join", "start", "match"))
   expect hall.is_holding("bob")
-  hall.tick(edit tx, seed)
+  hall.pass_seconds(edit tx, 1)
   expect not hall.is_holding("bob") and hall.take_outbox("bob").text.contains("already")
   expect hall.is_holding(pest_name(498))
 }
@@ -482,7 +485,7 @@ test "in a break, a watcher's join and a weaver's start still wait for a flood" 
   }
 
   expect hall.is_holding("cy") and hall.loom.is_between_panels("bob")
-  for _ in 0..4 { hall.tick(edit tx, seed) }
+  hall.pass_seconds(edit tx, 4)
   expect hall.take_outbox("cy").text.contains("Panel 2 of 2.") and hall.loom.is_in_line("cy")
 }
 
