@@ -1,14 +1,9 @@
-import ./samples { names }
+import ./samples { names, played_out }
 import ./views
 
 // Weaves the match's next panel with the first card each time, and returns it.
 fn Match.play_panel(edit self, dealt: panel.Deal) -> Panel {
-  var game = Panel(@seating(), dealt)
-  for _ in 0..6 { game.draft(copy game.mover().name, copy game.market[0]) }
-  for _ in 0..6 {
-    game.weave(copy game.mover().name, copy game.mover().hand[0])
-  }
-
+  game = played_out(@seating(), dealt)
   @record(game)
   game
 }

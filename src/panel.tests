@@ -1,16 +1,11 @@
-import ./samples { drafted, finished, names, twill }
+import ./samples { drafted, finished, names, play_first_card, twill }
 
 // Plays a whole panel, and returns the first letter of each mover's name.
 fn turn_order(weaver_count: Size, seed: u64) -> Text {
   var game = Panel(names[..weaver_count], deal(seed)), order = ""
   while game.phase() is not :finished {
-    mover = game.mover()
-    order.add(mover.name[..1])
-    if game.phase() is :drafting {
-      game.draft(mover.name, game.market[0])
-    } else {
-      game.weave(mover.name, mover.hand[0])
-    }
+    order.add(game.mover().name[..1])
+    play_first_card(edit game)
   }
 
   order

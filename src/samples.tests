@@ -34,6 +34,23 @@ pub fn finished(rows: List<Text>) -> Panel {
   game
 }
 
+// The mover drafts the first card on offer, or weaves the first in their hand.
+pub fn play_first_card(edit game: Panel) {
+  mover = game.mover()
+  if game.phase() is :drafting {
+    game.draft(mover.name, game.market[0])
+  } else {
+    game.weave(mover.name, mover.hand[0])
+  }
+}
+
+// A panel that has been played to its end with the first card each time.
+pub fn played_out(weavers: [Text], dealt: Deal) -> Panel {
+  var game = Panel(weavers, dealt)
+  for _ in 0..12 { play_first_card(edit game) }
+  game
+}
+
 pub const twill: List<Text> = ["12", "23", "34", "45", "56", "16"]
 
 // Shaft 1 is lifted in every row.

@@ -1,4 +1,4 @@
-import ./samples { drafted, finished, loose_weave, twill }
+import ./samples { drafted, finished, loose_weave, played_out, twill }
 
 test "the board lines the cards up under the cloth" {
   var game = drafted(twill)
@@ -67,12 +67,7 @@ test "the threads that are named really lift away" (rows: [Row; 6]) {
 
 test "the verdict names each row's weaver, and those with the most points" (seed: u64) {
   weavers = samples.names[..each(2, 3)]
-  var game = Panel(weavers, panel.deal(seed))
-  for _ in 0..6 { game.draft(copy game.mover().name, copy game.market[0]) }
-  for _ in 0..6 {
-    game.weave(copy game.mover().name, copy game.mover().hand[0])
-  }
-
+  game = played_out(weavers, panel.deal(seed))
   lines = verdict(game).lines()
   for row, line in lines[4..10] { expect line[34..].starts_with(weavers[row % weavers.size]) }
 
