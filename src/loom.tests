@@ -17,6 +17,20 @@ fn Loom.play_first_card(edit self) -> List<Notice> {
   @run(game.mover().name, command, 0)
 }
 
+// Returns all that's said, including a refusal.
+fn Loom.answer(edit self, name: Str, command: Command, seed: u64) -> List<Notice> {
+  @run(name, command, seed) catch refusal { [:only(name, refusal.reason)] }
+}
+
+fn announced(notices: [Notice]) -> List<Text> {
+  notices.flat_map(notice => match notice {
+    :everyone(text) => text.lines().map(line => "{line}")
+    :only(_, _) => []
+  })
+}
+
+// ## Panels and the line
+
 test "the line moves up by one after each panel, and points add up" (seed: u64) {
   var loom = lined_up(names + ["di"]), bobs_points = 0
   for bobs_seat in [1, 0] {
@@ -113,6 +127,8 @@ test "the mover is reminded of their motif" {
   expect loom.play_first_card()[1] is :only("bob", text) and text.contains("rain")
 }
 
+// ## A panel alone
+
 // ann is alone, and has stairs on the straight threading. The first six cards leave 46 and 246.
 fn solo_panel() -> Loom {
   var loom = lined_up(names[..1])
@@ -177,13 +193,6 @@ fn in_match(line: [Text], rounds: Rounds) -> Loom {
   var loom = lined_up(line)
   _ = loom.start_match(line[0], rounds, panel.deal(0))
   loom
-}
-
-fn announced(notices: [Notice]) -> List<Text> {
-  notices.flat_map(notice => match notice {
-    :everyone(text) => text.lines().map(line => "{line}")
-    :only(_, _) => []
-  })
 }
 
 // Returns the verdict's last line, and those that follow it.
@@ -425,11 +434,6 @@ type Event =
   | whole_panel
   | hang_up(Player)
   | silence(Seconds)
-
-// Returns all that's said, including a refusal.
-fn Loom.answer(edit self, name: Str, command: Command, seed: u64) -> List<Notice> {
-  @run(name, command, seed) catch refusal { [:only(name, refusal.reason)] }
-}
 
 fn Loom.undergo(edit self, event: Event, seed: u64) -> List<Notice> {
   match event {
