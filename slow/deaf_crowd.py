@@ -5,11 +5,13 @@ import os
 import sys
 
 sys.path.insert(0, os.path.join(os.path.dirname(__file__), "..", "test"))
-from crowd import NAMES, Client, serving
+from crowd import NAMES, Hall
+from harness import enter, serving
 
-with serving() as hall:
+with serving():
+    hall = Hall()
     ann, bob = hall.seat_two("match")
-    deaf = [Client(name) for name in NAMES[:455]]
+    deaf = [enter(name) for name in NAMES[:455]]
     typists = [hall.enter(name) for name in NAMES[455:493]]
     hall.flood(typists[:24], "join", "leave")
     hall.flood(typists[24:34], "say x")

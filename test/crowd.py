@@ -1,56 +1,26 @@
-"""What the scripts that flood the built server share: the server, and clients that read without pause."""
-import contextlib
+"""A hall whose clients read without pause, while some of them flood it at the fastest pace that's allowed."""
 import itertools
-import os
 import selectors
-import socket
 import string
-import subprocess
 import time
 
-PORT = int(os.environ["PORT"])
+import harness
+
 NAMES = ["".join(pair) for pair in itertools.product(string.ascii_lowercase, repeat=2)]
 
-
-@contextlib.contextmanager
-def serving():
-    server = subprocess.Popen([os.environ["PROGRAM"], "--listen", f"127.0.0.1:{PORT}"], stdout=subprocess.PIPE)
-    try:
-        assert server.stdout.readline().startswith(b"listening on")
-        yield Hall(server)
-    finally:
-        server.kill()
-
-
-class Client:
-    def __init__(self, name):
-        self.name = name
-        self.socket = socket.create_connection(("127.0.0.1", PORT), timeout=30)
-        self.seen = bytearray()
-        self.send(name)
-        while b"  help, quit\n" not in self.seen:
-            self.read()
-
-    def send(self, *lines):
-        self.socket.sendall("".join(f"{line}\r\n" for line in lines).encode())
-
-    def read(self):
-        text = self.socket.recv(1 << 16)
-        assert text, f"{self.name} was disconnected after {bytes(self.seen[-100:])}"
-        del self.seen[:-(1 << 17)]
-        self.seen += text
+# A client forgets all but this many of the latest bytes, so that a search of them stays quick.
+KEPT_SIZE = 1 << 17
 
 
 class Hall:
-    def __init__(self, server):
-        self.server = server
+    def __init__(self):
         self.readers = selectors.DefaultSelector()
         self.typists = []
         self.typed_at = 0
 
     def enter(self, name):
         """Returns a client that reads everything, whenever the hall is running."""
-        client = Client(name)
+        client = harness.enter(name)
         self.readers.register(client.socket, selectors.EVENT_READ, client)
         return client
 
@@ -70,11 +40,12 @@ class Hall:
                 for client, typing in self.typists:
                     client.send(next(typing))
             for key, _ in self.readers.select(0.005):
+                del key.data.seen[:-KEPT_SIZE]
                 key.data.read()
 
     def expect(self, client, text, seconds=30):
-        self.run(seconds, lambda: text.encode() in client.seen)
-        assert text.encode() in client.seen, f"{client.name} didn't get {text!r} in {seconds} s"
+        self.run(seconds, lambda: client.has_seen(text))
+        assert client.has_seen(text), f"{client.name} didn't get {text!r} in {seconds} s"
 
     def ask(self, client, lines, reply, seconds=30):
         client.seen.clear()

@@ -2,32 +2,11 @@
 """Fills the built server with 500 clients, and checks the verdict of each panel that three of them weave,
 and the standings of a match."""
 import itertools
-import os
 import re
-import socket
-import subprocess
 
-PORT = int(os.environ["PORT"])
+from harness import Client, enter, expect_clean_shutdown, serving
+
 WARP = "ABCDEFGHIJKL"
-
-
-class Client:
-    def __init__(self, name):
-        self.socket = socket.create_connection(("127.0.0.1", PORT), timeout=30)
-        self.input = self.socket.makefile()
-        self.send(name)
-
-    def send(self, line):
-        self.socket.sendall(f"{line}\r\n".encode())
-
-    def read_through(self, *starts):
-        text = ""
-        while True:
-            line = self.input.readline()
-            assert line, f"closed after {text!r}"
-            text += line
-            if line.startswith(starts):
-                return text
 
 
 def check_verdict(text):
@@ -66,7 +45,7 @@ def play_panel(clients, starter="p0", command="start"):
     clients[starter].send(command)
     while True:
         for client in clients.values():
-            text = client.read_through("It's ", "Type start for", "The next panel")
+            text = client.take_through("It's ", "Type start for", "The next panel")
         turn = re.search(r"It's (\w+)'s turn: (\w+)", text)
         if not turn:
             return text
@@ -93,19 +72,15 @@ def play_match(clients, rounds):
     assert f"\n{' and '.join(winners)} {'share' if winners[1:] else 'wins'} the match.\n" in text, text
 
 
-server = subprocess.Popen([os.environ["PROGRAM"], "--listen", f"127.0.0.1:{PORT}"], stdout=subprocess.PIPE)
-try:
-    assert server.stdout.readline().startswith(b"listening on")
-    clients = {}
-    for name in (f"p{number}" for number in range(500)):
-        clients[name] = Client(name)
-        clients[name].read_through("  help, quit")
-    Client("late").read_through("The hall is full.")
+with serving() as server:
+    # A client reads only when the script needs its next line, and then at most 8 KB.
+    clients = {f"p{number}": enter(f"p{number}", read_size=1 << 13) for number in range(500)}
+    Client("late").take_through("The hall is full.")
 
     for client in clients.values():
         client.send("join")
     for _ in clients:
-        clients["p0"].read_through("p")
+        clients["p0"].take_through("p")
 
     print(sum(check_verdict(play_panel(clients)) for _ in range(15)), "of 15 panels held")
     play_match(clients, 1)
@@ -114,10 +89,7 @@ try:
     for name in list(clients)[3:]:
         clients[name].send("leave")
     for _ in range(497):
-        clients["p0"].read_through("p")
+        clients["p0"].take_through("p")
     play_match(clients, 3)
 
-    server.terminate()
-    assert server.wait(10) == 0
-finally:
-    server.kill()
+    expect_clean_shutdown(server)

@@ -1,53 +1,24 @@
 #!/usr/bin/env python3
 """Floods the built server's full hall during a match's break. Nobody who reads each second may be cut off,
 a weaver's late join has to count, and the break has to end on time."""
-import os
 import re
-import socket
-import subprocess
 import time
 
-PORT = int(os.environ["PORT"])
+from harness import enter, expect_clean_shutdown, serving
+
 LONGEST = "x" * 252
 
-
-class Client:
-    def __init__(self, name):
-        self.socket = socket.create_connection(("127.0.0.1", PORT), timeout=30)
-        self.seen = ""
-        self.ask(name, "  help, quit\n")
-
-    def send(self, *lines):
-        self.socket.sendall("".join(f"{line}\r\n" for line in lines).encode())
-
-    def read(self):
-        text = self.socket.recv(1 << 20).decode()
-        assert text, f"closed after {self.seen[-200:]!r}"
-        self.seen += text
-
-    def ask(self, line, reply):
-        self.send(line)
-        while reply not in self.seen:
-            self.read()
-
-    def catch_up(self):
-        self.socket.setblocking(False)
-        try:
-            while True:
-                self.read()
-        except BlockingIOError:
-            self.socket.settimeout(30)
-
-
-server = subprocess.Popen([os.environ["PROGRAM"], "--listen", f"127.0.0.1:{PORT}"], stdout=subprocess.PIPE)
-try:
-    assert server.stdout.readline().startswith(b"listening on")
-    ann, bob = Client("ann"), Client("bob")
-    crowd = [Client(f"p{number}") for number in range(498)]
-    ann.ask("join", "ann is number 1")
-    bob.ask("join", "bob is number 2")
-    ann.ask("match\nleave", "ann leaves")
-    bob.ask("leave", "The next panel begins")
+with serving() as server:
+    names = ["ann", "bob"] + [f"p{number}" for number in range(498)]
+    ann, bob, *crowd = [enter(name, read_size=1 << 20) for name in names]
+    for client, lines, reply in [
+        (ann, ["join"], "ann is number 1"),
+        (bob, ["join"], "bob is number 2"),
+        (ann, ["match", "leave"], "ann leaves"),
+        (bob, ["leave"], "The next panel begins"),
+    ]:
+        client.send(*lines)
+        client.read_until(reply)
     start = time.monotonic()
     ann.send("join")
 
@@ -62,19 +33,16 @@ try:
             for client in crowd[80:]:
                 client.send(*["join", "leave"] * 2, *[f"say {LONGEST}"] * 10)
         if second == 27:
-            bob.seen = ""
-            bob.ask("say brb\njoin", "bob is number ")
+            bob.seen.clear()
+            bob.send("say brb", "join")
+            bob.read_until("bob is number ")
 
-    while "Panel 2 of 2." not in ann.seen and "the match by default" not in ann.seen:
-        ann.read()
+    ann.read_until("Panel 2 of 2.", "the match by default")
     elapsed = time.monotonic() - start
-    assert "\nPanel 2 of 2.\n" in ann.seen and 30 <= elapsed <= 31, (elapsed, ann.seen[-200:])
-    talk = re.search(r"^(\w+ says: )(xx+)\n\1(x+)\n\1(x+)\n\1(x+)\n", ann.seen, re.M)
+    assert ann.has_seen("\nPanel 2 of 2.\n") and 30 <= elapsed <= 31, (elapsed, ann.seen[-200:])
+    talk = re.search(r"^(\w+ says: )(xx+)\n\1(x+)\n\1(x+)\n\1(x+)\n", ann.seen.decode(), re.M)
     assert "".join(talk.groups()[1:]) == LONGEST
     for client in crowd:
         client.catch_up()
 
-    server.terminate()
-    assert server.wait(10) == 0
-finally:
-    server.kill()
+    expect_clean_shutdown(server)

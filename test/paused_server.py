@@ -4,9 +4,11 @@ the end of a weaver's whole burst."""
 import signal
 import time
 
-from crowd import NAMES, serving
+from crowd import NAMES, Hall
+from harness import serving
 
-with serving() as hall:
+with serving() as server:
+    hall = Hall()
     ann, bob = hall.seat_two("match")
     crowd = [hall.enter(name) for name in NAMES[:498]]
     hall.flood(crowd[:250], "join", "leave")
@@ -16,8 +18,8 @@ with serving() as hall:
 
     verdict = hall.reach_break(ann, bob)
     hall.run(verdict + 29.5 - time.monotonic())
-    hall.server.send_signal(signal.SIGSTOP)
+    server.send_signal(signal.SIGSTOP)
     bob.send(*["say hi"] * 29, "join")
     hall.run(2)
-    hall.server.send_signal(signal.SIGCONT)
+    server.send_signal(signal.SIGCONT)
     hall.expect(ann, "\nPanel 2 of 2.\n", seconds=5)
