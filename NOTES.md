@@ -27,7 +27,7 @@ These are the rules that neither SPEC.md nor README.md gives.
 - When the hall is full, a newcomer may take the place of a connection that has sent no line. From three quarters full, an Internet address that has half the places gets no more.
 
 ### Panels
-- Anyone in line may start a panel on a free loom, and nobody has to confirm their place.
+- Anyone in line may start a panel or a match on a free loom, and nobody has to confirm their place.
 - Each panel is freshly dealt, with one of four threadings.
 - The draft goes along the seats and back (1 2 3 3 2 1), and the weaving goes round (1 2 3 1 2 3). Hands are face up.
 - Anyone may `try` any card that's in a hand or wasn't drafted, even once the draft is over.

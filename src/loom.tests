@@ -589,7 +589,7 @@ test "whatever happens, no line from the loom looks like talk" (events: List<Eve
   }
 }
 
-// The line, the clock and matches as NOTES.md describes them, with no cards.
+// The line, the clock and matches as README.md and NOTES.md describe them, with no cards.
 type Model {
   line: List<Text> = [],
   seats: List<Text> = [],
